@@ -1,0 +1,23 @@
+# Notes
+
+## Open questions
+The spec is a short brief. These are the readings that I chose, and the owner may want others.
+
+- **Do walls stop the disturbance too?** No, only crystals. When they stopped it, the last move
+  often just walled the click in, and about a third of trial games were drawn.
+- **What is an "early" click?** One made while the player could still place a piece. A player who
+  can't has to click, so the computer then takes its best click, even a losing one.
+- **What if the other player has no piece left for the last move?** That move may always be a wall,
+  so a click always has its price.
+- **Is it a tie when two crystals of one player arrive together?** No, the cell is that player's.
+- **Does a tied cell stop growth?** No. Both crystals go on through it, so the cells behind it are
+  tied too, unless another crystal gets there sooner.
+
+## Rules that must always hold
+1. Each cell goes to the crystal that reaches it first, and an exact tie stays neutral.
+2. Crystals never cross a wall.
+3. No seed grows before the disturbance reaches it, and nobody loses the cell that their seed is in.
+4. After a click, the other player gets exactly one last move.
+5. The computer clicks early only if it stays ahead after every possible last move.
+6. Nothing that has been placed is ever moved or covered, and a refused move costs nothing.
+7. Every game ends.
