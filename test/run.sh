@@ -1,0 +1,13 @@
+#!/bin/sh
+# Runs the built program, $PROGRAM, in an empty folder.
+set -eu
+
+expect_text() {
+  grep -qF -- "$1" out || { echo "expected '$1', but got: $(cat out)"; exit 1; }
+}
+
+"$PROGRAM" --help > out
+expect_text usage
+
+"$PROGRAM" --pouch 7 < /dev/null > out
+expect_text 'a b c d e f g h i j k'
