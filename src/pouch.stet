@@ -42,3 +42,6 @@ pub fn Pouch.cells(self) -> List<Cell> {
 
   cells
 }
+
+// Says whether a crystal can grow in the cell.
+pub fn Pouch.is_open(self, cell: Cell) -> Bool { @spots[cell] is :liquid | :seed(_) }

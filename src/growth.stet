@@ -1,0 +1,89 @@
+// What a click sets off. A ripple spreads from it at a cell each tick, even through walls, and
+// wakes each seed that it reaches. A woken seed's crystal grows more slowly, and has to go around
+// walls.
+import ./grid { Cell, cell_count, column_of, distance, width }
+import ./pouch { Player, Pouch, other }
+
+// How long a crystal takes to grow by one cell.
+const ticks_per_step = 2
+
+// This stands for "never". A crystal that wound through every cell would arrive long before it.
+const unreached = 1000
+
+type Tick = Int where 0 <= it <= unreached
+
+// When one player's crystals would reach each cell, if the other player had none.
+type Arrivals = [Tick; cell_count]
+
+pub type Growth { x: Arrivals, o: Arrivals }
+
+pub type Fate = won(Player) | tied | untouched
+
+pub fn ripple_tick(click: Cell, cell: Cell) -> Int { distance(click, cell) }
+
+// The players can be worked out apart. If a crystal's way to a cell leads through one that a rival
+// reached first, then the rival gets to the end of that way first too.
+pub fn grow(pouch: Pouch, click: Cell) -> Growth {
+  Growth { x: arrivals(pouch, click, :x), o: arrivals(pouch, click, :o) }
+}
+
+fn arrivals(pouch: Pouch, click: Cell, player: Player) -> Arrivals {
+  var ticks: Arrivals = [unreached; cell_count]
+  for cell in 0..cell_count {
+    if pouch.spots[cell] == :seed(player) { ticks[cell] = ripple_tick(click, cell) }
+  }
+
+  // Sweeping both ways settles a pouch in a few rounds, where one way would take a dozen.
+  loop {
+    for cell in reverse 0..cell_count { _ = hasten(pouch, edit ticks, cell) }
+
+    var is_settled = true
+    for cell in 0..cell_count {
+      if hasten(pouch, edit ticks, cell) { is_settled = false }
+    }
+
+    if is_settled { return ticks }
+  }
+}
+
+// Lets a crystal grow into the cell from a neighbor, and returns whether that gets there sooner.
+inline fn hasten(pouch: Pouch, edit ticks: Arrivals, cell: Cell) -> Bool {
+  if not pouch.is_open(cell) { return false }
+
+  var soonest: Int = unreached
+  if column_of(cell) > 0 { soonest = min(soonest, ticks[cell - 1]) }
+  if column_of(cell) < width - 1 { soonest = min(soonest, ticks[cell + 1]) }
+  if cell >= width { soonest = min(soonest, ticks[cell - width]) }
+  if cell + width < cell_count { soonest = min(soonest, ticks[cell + width]) }
+  if soonest + ticks_per_step >= ticks[cell] { return false }
+
+  ticks[cell] = soonest + ticks_per_step
+  true
+}
+
+pub fn Growth.fate(self, cell: Cell) -> Fate {
+  if @x[cell] < @o[cell] { return :won(:x) }
+  if @o[cell] < @x[cell] { return :won(:o) }
+  if @x[cell] == unreached { :untouched } else { :tied }
+}
+
+// Returns when the first crystal reaches the cell, if any does.
+pub fn Growth.tick(self, cell: Cell) -> Int? {
+  first = min(@x[cell], @o[cell])
+  if first == unreached { none } else { first }
+}
+
+// Counts the cells that end this way.
+pub fn Growth.count(self, fate: Fate) -> Int {
+  var count = 0
+  for cell in 0..cell_count {
+    if @fate(cell) == fate { count += 1 }
+  }
+
+  count
+}
+
+// Returns how many more cells the player wins than the other does.
+pub fn Growth.lead(self, player: Player) -> Int {
+  @count(:won(player)) - @count(:won(other(player)))
+}
