@@ -1,3 +1,4 @@
+import ./game { Game, Move, Wall }
 import ./grid { Cell, cell_count, parse_cell, width }
 import ./pouch { Pouch }
 
@@ -19,4 +20,29 @@ pub fn pouch_of(rows: [Str]) -> Pouch {
   }
 
   pouch
+}
+
+pub fn seed(name: Str) -> Move { :seed(at(name)) }
+
+pub fn wall(from: Str, to: Str) -> Move { :wall(Wall.between(at(from), at(to))) }
+
+pub fn click(name: Str) -> Move { :click(at(name)) }
+
+// Plays the moves in a pouch with no creases.
+pub fn game_after(moves: [Move]) -> Game {
+  var game = Game.new(Pouch.smooth())
+  for move in moves { game = game.after(move) }
+  game
+}
+
+// Plays a placement for each choice, for as long as there's one to play.
+pub fn random_game(pouch_number: Int, choices: [u16]) -> Game {
+  var game = Game.new(Pouch.creased(pouch_number))
+  for choice in choices {
+    moves = game.placements()
+    if moves.is_empty() { break }
+    game = game.after(moves[Int(choice) % moves.size])
+  }
+
+  game
 }

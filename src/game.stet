@@ -1,0 +1,158 @@
+// Whose turn it is, and what they may do with it.
+import ./grid { Cell, cell_count, column_of, distance, row_of }
+import ./growth { grow }
+import ./pouch { Player, Pouch, other }
+
+pub const seeds_each = 4
+pub const walls_each = 3
+pub const max_wall_cells = 3
+
+// The two ends of a wall, in reading order.
+pub data Wall { first: Cell, last: Cell } where first <= last
+
+pub type Move = seed(Cell) | wall(Wall) | click(Cell) | pass
+
+// The last two hold the cell that was clicked.
+pub type Phase = placing | last_move(Cell) | over(Cell)
+
+pub data Hand { seeds: Size, walls: Size }
+
+pub table Refusal | message: Str {
+  game_over       | "The game is over."
+  clicked_already | "The warmer has been clicked already."
+  early_pass      | "Only the last move can be passed."
+  no_seeds        | "You have no seeds left."
+  no_walls        | "You have no walls left."
+  outside         | "That's outside the pouch."
+  occupied        | "Something is there already."
+  crowded         | "A seed can't touch another seed, even at a corner."
+  crooked         | "A wall runs along one row or one column."
+  too_long        | "A wall covers at most 3 cells."
+}
+
+pub type Game {
+  pub readonly pouch: Pouch,
+  pub readonly turn: Player,
+  pub readonly phase: Phase,
+  x_hand: Hand,
+  o_hand: Hand,
+}
+
+pub fn Wall.between(one: Cell, another: Cell) -> Wall {
+  Wall { first: min(one, another), last: max(one, another) }
+}
+
+fn Wall.covers(self, cell: Cell) -> Bool {
+  @first <= cell <= @last and column_of(@first) <= column_of(cell) <= column_of(@last)
+}
+
+pub fn Game.new(pouch: Pouch) -> Game {
+  hand = Hand { seeds: seeds_each, walls: walls_each }
+  Game { pouch, turn: :x, phase: :placing, x_hand: hand, o_hand: hand }
+}
+
+pub fn Game.hand(self, player: Player) -> Hand {
+  if player == :x { @x_hand } else { @o_hand }
+}
+
+// Says why the player whose turn it is can't make the move, or returns none if they can.
+pub fn Game.refusal(self, move: Move) -> Refusal? {
+  if @phase is :over(_) { return :game_over }
+
+  is_last = @phase is :last_move(_)
+  hand = @hand(@turn)
+  match move {
+    :seed(_) if hand.seeds == 0 => :no_seeds
+    :seed(cell) => seed_refusal(@pouch, cell)
+    // The last move can always be a wall, so that a click is never free.
+    :wall(_) if hand.walls == 0 and not is_last => :no_walls
+    :wall(wall) => wall_refusal(@pouch, wall)
+    :click(_) if is_last => :clicked_already
+    :click(cell) => if @pouch.spots[cell] is :outside { :outside } else { none }
+    :pass => if is_last { none } else { :early_pass }
+  }
+}
+
+pub fn Game.allows(self, move: Move) -> Bool { @refusal(move) is none }
+
+fn cell_refusal(pouch: Pouch, cell: Cell) -> Refusal? {
+  match pouch.spots[cell] {
+    :liquid => none
+    :outside => :outside
+    :wall | :seed(_) => :occupied
+  }
+}
+
+fn seed_refusal(pouch: Pouch, cell: Cell) -> Refusal? {
+  if cell_refusal(pouch, cell) is some(refusal) { return refusal }
+  for near in 0..cell_count {
+    if pouch.spots[near] is :seed(_) and touches(cell, near) { return :crowded }
+  }
+
+  none
+}
+
+fn touches(a: Cell, b: Cell) -> Bool {
+  (column_of(a) - column_of(b)).abs() <= 1 and (row_of(a) - row_of(b)).abs() <= 1
+}
+
+fn wall_refusal(pouch: Pouch, wall: Wall) -> Refusal? {
+  Wall { first, last } = wall
+  if row_of(first) != row_of(last) and column_of(first) != column_of(last) { return :crooked }
+  if distance(first, last) >= max_wall_cells { return :too_long }
+  for cell in first..=last {
+    if wall.covers(cell) and cell_refusal(pouch, cell) is some(refusal) { return refusal }
+  }
+
+  none
+}
+
+// Lists the seeds and walls that the player whose turn it is could place.
+pub fn Game.placements(self) -> List<Move> {
+  var moves = List<Move>()
+  for first in 0..cell_count {
+    if @allows(:seed(first)) { moves.push(:seed(first)) }
+    for last in first..cell_count {
+      wall = Move.wall(Wall { first, last })
+      if @allows(wall) { moves.push(wall) }
+    }
+  }
+
+  moves
+}
+
+// Returns the game as it stands after the move.
+pub fn Game.after(self, move: Move) -> Game {
+  require @allows(move)
+
+  var pouch = @pouch, hand = @hand(@turn)
+  match move {
+    :seed(cell) => {
+      pouch.spots[cell] = :seed(@turn)
+      hand.seeds -= 1
+    }
+    :wall(wall) => {
+      for cell in wall.first..=wall.last {
+        if wall.covers(cell) { pouch.spots[cell] = :wall }
+      }
+
+      if hand.walls > 0 { hand.walls -= 1 }
+    }
+    :click(_) | :pass => {}
+  }
+
+  phase: Phase = match (@phase, move) {
+    (:last_move(click), _) => :over(click)
+    (_, :click(click)) => :last_move(click)
+    else => :placing
+  }
+
+  (x_hand, o_hand) = if @turn == :x { (hand, @o_hand) } else { (@x_hand, hand) }
+  Game { pouch, turn: other(@turn), phase, x_hand, o_hand }
+}
+
+// Returns how many cells the player has won by, which is negative if they lost.
+pub fn Game.final_lead(self, player: Player) -> Int {
+  :over(click) = @phase else panic("only a finished game has a score")
+  grow(@pouch, click).lead(player)
+}
