@@ -1,6 +1,6 @@
 import cli
-import ./picture
-import ./pouch { Pouch }
+import io
+import ./session
 
 // Who Clicks the Warmer: a territory game inside a hand warmer.
 data Options {
@@ -12,7 +12,7 @@ Options is cli.Cli { pouch as "--pouch NUMBER" }
 fn main() -> u8 {
   options = cli.read<Options>("warmer") catch e { return cli.report(e) }
   number = options.pouch else (1 + Random.below(9999))
-  Console.print("Who Clicks the Warmer, pouch {number}\n")
-  Console.print(picture.draw_pouch(Pouch.creased(number)))
+  session.play(number) catch e { return io.report(1, "warmer: {e}") }
+
   0
 }

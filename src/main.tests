@@ -14,3 +14,41 @@ test "a pouch's number decides its creases" with scenarios {
 test "a wrong option exits with 2" with scenarios {
   with_game(() => { expect run_command("--pouch many").exit_code == 2 })
 }
+
+// Plays in pouch 7, which has creases at b3, j5, i6 and j7.
+fn two_people(lines: [Str]) -> Text {
+  run = run_command("--pouch 7", input: lines.join("\n"))
+  expect run.exit_code == 0 and run.stderr == ""
+  run.stdout
+}
+
+test "two people play a whole game" with scenarios {
+  with_game(() => {
+    output = two_people(["seed c4", "seed h4", "click c4", "wall e3 e5"])
+    expect output.contains("X clicks at c4!\n")
+    expect output.contains("O, your last move before the click at c4: seed, wall or pass?\n")
+    expect output.contains("O pinches a wall from e3 to e5.\n")
+    expect output.ends_with("X 33, O 33, tied 0. It's a draw.\n")
+  })
+}
+
+test "a refused line costs no turn and no piece" with scenarios {
+  with_game(() => {
+    output = two_people(["seed b3", "dance", "pass", "help", "show", "seed c4"])
+    expect output.contains("Something is there already.\nX, your move?\n")
+    expect output.contains("That isn't a command. Type help to see them.\nX, your move?\n")
+    expect output.contains("Only the last move can be passed.\nX, your move?\n")
+    expect output.contains("X has 3 seeds and 3 walls. O has 4 seeds and 3 walls.\nO, your move?\n")
+  })
+}
+
+test "quitting, or the end of the input, leaves the game unfinished" with scenarios {
+  with_game(() => {
+    expect two_people(["quit", "seed c4"]).ends_with("move?\nThe game was left unfinished.\n")
+    expect two_people(["click c4"]).ends_with("pass?\nThe game was left unfinished.\n")
+  })
+}
+
+test "no input can crash the game" (input: List<u8>) with scenarios {
+  with_game(() => { expect run_command("--pouch 7", input: input).exit_code == 0 })
+}

@@ -1,5 +1,6 @@
 // Draws the pouch as lines of text.
 import ./grid { Cell, column_letter, height, width }
+import ./growth { Fate, Growth }
 import ./pouch { Pouch, Spot }
 
 fn spot_symbol(spot: Spot) -> Str {
@@ -28,4 +29,17 @@ fn grid_lines(symbol: fn(Cell) -> Str) -> List<Text> {
 
 pub fn draw_pouch(pouch: Pouch) -> Text {
   grid_lines(cell => spot_symbol(pouch.spots[cell])).join("\n")
+}
+
+fn grown_symbol(spot: Spot, fate: Fate) -> Str {
+  if spot is not :liquid { return spot_symbol(spot) }
+  match fate {
+    :won(player) => player.name
+    :tied => "="
+    :untouched => "."
+  }
+}
+
+pub fn draw_growth(pouch: Pouch, growth: Growth) -> Text {
+  grid_lines(cell => grown_symbol(pouch.spots[cell], growth.fate(cell))).join("\n")
 }

@@ -1,0 +1,18 @@
+import ./helpers { seed, wall }
+
+test "every move reads back as it's written" (move: Move) {
+  expect parse_command(move_text(move)) == :play(move)
+}
+
+test "case, spacing and the order of a wall's ends don't matter" {
+  expect parse_command("  SEED \t C4 ") == :play(seed("c4"))
+  expect parse_command("w c5 c3") == :play(wall("c3", "c5"))
+}
+
+test "a mistake is named" {
+  expect parse_command(each("dance", "pass c4", "c4")) fails :unknown
+  expect parse_command(each("seed z9", "wall c3 c8", "click 4f")) fails :bad_cell
+  expect parse_command(each("seed", "s c3 c5")) fails :seed_usage
+  expect parse_command(each("wall", "wall c3 c4 c5")) fails :wall_usage
+  expect parse_command("click") fails :click_usage
+}

@@ -1,0 +1,80 @@
+// What the program says to the players.
+import ./game { Game, Move, max_wall_cells, seeds_each, walls_each }
+import ./grid { cell_name }
+import ./growth { Growth }
+import ./pouch { Player }
+
+pub fn welcome(pouch_number: Int) -> Text {
+  """
+    Who Clicks the Warmer, pouch {pouch_number}
+
+    Plant seeds (seed c4) and pinch walls (wall e3 e5), until one of you clicks
+    (click f4). The other gets one last move, and then the crystals race for the
+    pouch. Type help for the rules.
+    """
+}
+
+pub fn help() -> Text {
+  """
+    You each have {seeds_each} seeds and {walls_each} walls. On your turn, do one of these:
+      seed c4       plant a seed, which can't touch another, even at a corner
+      wall e3 e5    pinch a straight wall of 1 to {max_wall_cells} cells
+      click f4      click anywhere in the pouch, as you must if you can't place
+    After a click, the other player gets one last move: a seed if they have one,
+    a wall even if they have none, or pass.
+
+    Then a ripple spreads from the click, one cell a tick, even through walls. It
+    wakes each seed that it reaches, and that seed's crystal grows one cell every
+    two ticks, around walls. Both go up, down, left and right. A cell goes to the
+    crystal that reaches it first, an exact tie to nobody, and most cells wins.
+
+    These don't use your turn:
+      show          draw the pouch again
+      quit          leave the game
+    """
+}
+
+pub fn hands(game: Game) -> Text {
+  Player.all
+    .map(player => {
+      hand = game.hand(player)
+      seeds = hand.seeds.with_noun("seed", "seeds")
+      "{player.letter} has {seeds} and {hand.walls.with_noun("wall", "walls")}."
+    })
+    .join(" ")
+}
+
+pub fn prompt(game: Game) -> Text {
+  player = game.turn.letter
+  if game.phase is :last_move(click) {
+    choices = if game.hand(game.turn).seeds > 0 { "seed, wall" } else { "wall" }
+    return "{player}, your last move before the click at {cell_name(click)}: {choices} or pass?"
+  }
+
+  if game.placements().is_empty() { return "{player}, you can't place anything, so click where?" }
+  "{player}, your move?"
+}
+
+pub fn announcement(player: Player, move: Move) -> Text {
+  action = match move {
+    :seed(cell) => "plants a seed at {cell_name(cell)}."
+    :wall(wall) if wall.first == wall.last => "pinches a wall at {cell_name(wall.first)}."
+    :wall(wall) => "pinches a wall from {cell_name(wall.first)} to {cell_name(wall.last)}."
+    :click(cell) => "clicks at {cell_name(cell)}!"
+    :pass => "passes."
+  }
+
+  "{player.letter} {action}"
+}
+
+pub fn score(growth: Growth) -> Text {
+  "X {growth.count(:won(:x))}, O {growth.count(:won(:o))}, tied {growth.count(:tied)}"
+}
+
+pub fn verdict(growth: Growth) -> Text {
+  lead = growth.lead(:x)
+  if lead == 0 { return "It's a draw." }
+
+  winner: Player = if lead > 0 { :x } else { :o }
+  "{winner.letter} wins by {lead.abs().with_noun("cell", "cells")}."
+}

@@ -1,0 +1,57 @@
+// Plays one game over standard input and output.
+import io
+import ./command { parse_command }
+import ./game { Game, Move }
+import ./growth { grow }
+import ./messages
+import ./picture
+import ./pouch { Pouch }
+
+pub fn play(pouch_number: Int) {
+  Console.print(messages.welcome(pouch_number))
+  var game = Game.new(Pouch.creased(pouch_number)), input = io.stdin()
+  loop {
+    if game.phase is :over(click) {
+      growth = grow(game.pouch, click)
+      Console.print("\n{picture.draw_growth(game.pouch, growth)}\n")
+      Console.print("{messages.score(growth)}. {messages.verdict(growth)}")
+      return
+    }
+
+    show(game)
+    move = ask(game, edit input) else {
+      Console.print("The game was left unfinished.")
+      return
+    }
+
+    Console.print(messages.announcement(game.turn, move))
+    game = game.after(move)
+  }
+}
+
+fn show(game: Game) {
+  Console.print("\n{picture.draw_pouch(game.pouch)}\n")
+  Console.print(messages.hands(game))
+}
+
+// Asks until the player gives a legal move. Returns none if they quit, or the input ends.
+fn ask(game: Game, edit input: io.Reader) -> Move? {
+  loop {
+    Console.print(messages.prompt(game))
+    line = try input.read_line()
+    command = parse_command(line.utf8_lossy()) catch mistake {
+      Console.print(mistake.message)
+      continue
+    }
+
+    match command {
+      :play(move) => {
+        refusal = game.refusal(move) else return move
+        Console.print(refusal.message)
+      }
+      :show => show(game)
+      :help => Console.print(messages.help())
+      :quit => return none
+    }
+  }
+}
