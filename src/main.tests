@@ -28,6 +28,8 @@ test "two people play a whole game" with scenarios {
     expect output.contains("X clicks at c4!\n")
     expect output.contains("O, your last move before the click at c4: seed, wall or pass?\n")
     expect output.contains("O pinches a wall from e3 to e5.\n")
+    expect output.contains("X's seeds wake: c4 at tick 0.\nO's seeds wake: h4 at tick 5.\n")
+    expect output.count("Tick") == 6
     expect output.ends_with("X 33, O 33, tied 0. It's a draw.\n")
   })
 }

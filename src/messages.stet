@@ -1,8 +1,10 @@
 // What the program says to the players.
 import ./game { Game, Move, max_wall_cells, seeds_each, walls_each }
-import ./grid { cell_name }
-import ./growth { Growth }
-import ./pouch { Player }
+import ./grid { Cell, cell_name }
+import ./growth { Growth, ripple_tick }
+import ./pouch { Player, Pouch }
+
+pub const legend = "X O seeds   x o crystals   = tie   # wall   ~ ripple   ( ) click"
 
 pub fn welcome(pouch_number: Int) -> Text {
   """
@@ -65,6 +67,16 @@ pub fn announcement(player: Player, move: Move) -> Text {
   }
 
   "{player.letter} {action}"
+}
+
+// Says when the ripple wakes each of a player's seeds.
+pub fn wakings(pouch: Pouch, click: Cell, player: Player) -> Text {
+  seeds = pouch.cells().filter(cell => pouch.spots[cell] == :seed(player))
+  if seeds.is_empty() { return "{player.letter} has no seeds to wake." }
+
+  in_order = seeds.sorted_by(cell => ripple_tick(click, cell))
+  times = in_order.map(cell => "{cell_name(cell)} at tick {ripple_tick(click, cell)}")
+  "{player.letter}'s seeds wake: {times.join(", ")}."
 }
 
 pub fn score(growth: Growth) -> Text {

@@ -1,7 +1,13 @@
 // Draws the pouch as lines of text.
-import ./grid { Cell, column_letter, height, width }
-import ./growth { Fate, Growth }
+import ./grid { Cell, cell_count, column_letter, height, width }
+import ./growth { Fate, Growth, ripple_tick }
 import ./pouch { Pouch, Spot }
+
+const max_stages = 6
+
+// Three stages fit side by side in 80 columns.
+const stages_across = 3
+const stage_width = 27
 
 fn spot_symbol(spot: Spot) -> Str {
   match spot {
@@ -12,27 +18,7 @@ fn spot_symbol(spot: Spot) -> Str {
   }
 }
 
-// Returns the column letters and then a line for each row, with two characters for each cell.
-fn grid_lines(symbol: fn(Cell) -> Str) -> List<Text> {
-  var heading = " "
-  for column in 0..width { heading.add(" {column_letter(column)}") }
-
-  var lines: List<Text> = [heading]
-  for row in 0..height {
-    var line = "{row + 1}"
-    for column in 0..width { line.add(" {symbol(row * width + column)}") }
-    lines.push(line.trim_end())
-  }
-
-  lines
-}
-
-pub fn draw_pouch(pouch: Pouch) -> Text {
-  grid_lines(cell => spot_symbol(pouch.spots[cell])).join("\n")
-}
-
-fn grown_symbol(spot: Spot, fate: Fate) -> Str {
-  if spot is not :liquid { return spot_symbol(spot) }
+fn fate_symbol(fate: Fate) -> Str {
   match fate {
     :won(player) => player.name
     :tied => "="
@@ -40,6 +26,82 @@ fn grown_symbol(spot: Spot, fate: Fate) -> Str {
   }
 }
 
-pub fn draw_growth(pouch: Pouch, growth: Growth) -> Text {
-  grid_lines(cell => grown_symbol(pouch.spots[cell], growth.fate(cell))).join("\n")
+// Returns the column letters and then a line for each row, with the clicked cell in parentheses.
+fn grid_lines(click: Cell?, symbol: fn(Cell) -> Str) -> List<Text> {
+  var heading = " "
+  for column in 0..width { heading.add(" {column_letter(column)}") }
+
+  var lines: List<Text> = [heading]
+  for row in 0..height {
+    var line = "{row + 1}", gap = " "
+    for cell in row * width..(row + 1) * width {
+      line.add(if click == cell { "(" } else { gap })
+      line.add(symbol(cell))
+      gap = if click == cell { ")" } else { " " }
+    }
+
+    line.add(gap)
+    lines.push(line.trim_end())
+  }
+
+  lines
+}
+
+pub fn draw_pouch(pouch: Pouch, click: Cell?) -> Text {
+  grid_lines(click, cell => spot_symbol(pouch.spots[cell])).join("\n")
+}
+
+// Draws the growth in stages, the last of which shows how it ends.
+pub fn draw_stages(pouch: Pouch, click: Cell, growth: Growth) -> Text {
+  ticks = stage_ticks(growth)
+  stages = ticks.map(tick => stage_lines(pouch, click, growth, tick, is_last: tick == ticks.last()))
+  stages.chunks(stages_across).map(row => side_by_side(row)).join("\n\n")
+}
+
+// Each stage adds about as many cells. Evenly spaced ticks would spend half of the stages on the
+// last few corners.
+fn stage_ticks(growth: Growth) -> List<Int> {
+  var arrivals = List<Int>()
+  for cell in 0..cell_count {
+    if growth.tick(cell) is some(tick) { arrivals.push(tick) }
+  }
+
+  if arrivals.is_empty() { return [0] }
+
+  arrivals.sort()
+  var ticks = List<Int>()
+  for stage in 1..=max_stages {
+    ticks.push_unique(arrivals[(arrivals.size * stage).ceil_div(max_stages) - 1])
+  }
+
+  ticks
+}
+
+fn stage_lines(pouch: Pouch, click: Cell, growth: Growth, now: Int, is_last: Bool) -> List<Text> {
+  fates = List.filled_by(cell_count, cell => fate_so_far(growth, cell, now))
+  picture = grid_lines(click, cell => {
+    if pouch.spots[cell] is not :liquid { return spot_symbol(pouch.spots[cell]) }
+    is_rippling = fates[cell] is :untouched and ripple_tick(click, cell) == now and not is_last
+    if is_rippling { "~" } else { fate_symbol(fates[cell]) }
+  })
+
+  x = fates.count(fate => fate == :won(:x))
+  o = fates.count(fate => fate == :won(:o))
+  var lines: List<Text> = ["  Tick {now}: X {x}, O {o}"]
+  lines.append(picture)
+  lines
+}
+
+fn fate_so_far(growth: Growth, cell: Cell, now: Int) -> Fate {
+  if growth.tick(cell) is some(tick) and tick <= now { growth.fate(cell) } else { :untouched }
+}
+
+// The pictures all have the same number of lines.
+fn side_by_side(pictures: [List<Text>]) -> Text {
+  List
+    .filled_by(pictures[0].size, line => {
+      joined = pictures.map(picture => picture[line].pad_end(stage_width)).join("")
+      "{joined.trim_end()}"
+    })
+    .join("\n")
 }

@@ -2,19 +2,18 @@
 import io
 import ./command { parse_command }
 import ./game { Game, Move }
+import ./grid { Cell }
 import ./growth { grow }
 import ./messages
 import ./picture
-import ./pouch { Pouch }
+import ./pouch { Player, Pouch }
 
 pub fn play(pouch_number: Int) {
   Console.print(messages.welcome(pouch_number))
   var game = Game.new(Pouch.creased(pouch_number)), input = io.stdin()
   loop {
     if game.phase is :over(click) {
-      growth = grow(game.pouch, click)
-      Console.print("\n{picture.draw_growth(game.pouch, growth)}\n")
-      Console.print("{messages.score(growth)}. {messages.verdict(growth)}")
+      show_growth(game.pouch, click)
       return
     }
 
@@ -30,8 +29,18 @@ pub fn play(pouch_number: Int) {
 }
 
 fn show(game: Game) {
-  Console.print("\n{picture.draw_pouch(game.pouch)}\n")
+  click: Cell? = if game.phase is :last_move(cell) { cell } else { none }
+  Console.print("\n{picture.draw_pouch(game.pouch, click)}\n")
   Console.print(messages.hands(game))
+}
+
+fn show_growth(pouch: Pouch, click: Cell) {
+  growth = grow(pouch, click)
+  Console.print("")
+  for player in Player.all { Console.print(messages.wakings(pouch, click, player)) }
+  Console.print("\n{picture.draw_stages(pouch, click, growth)}\n")
+  Console.print(messages.legend)
+  Console.print("{messages.score(growth)}. {messages.verdict(growth)}")
 }
 
 // Asks until the player gives a legal move. Returns none if they quit, or the input ends.
