@@ -2,7 +2,7 @@
 import ./game { Move, Wall }
 import ./grid { Cell, cell_name, parse_cell }
 
-pub type Command = play(Move) | show | help | quit
+pub type Command = play(Move) | compare | show | help | quit
 
 pub table Mistake | message: Str {
   unknown         | "That isn't a command. Type help to see them."
@@ -23,6 +23,7 @@ pub fn parse_command(line: Str) -> Command {
     ["click" | "c", cell] => :play(:click(read_cell(cell)))
     ["click" | "c", ..] => fail Mistake.click_usage
     ["pass"] => :play(:pass)
+    ["compare"] => :compare
     [] | ["show"] => :show
     ["help" | "?"] => :help
     ["quit" | "q"] => :quit

@@ -44,6 +44,22 @@ test "a refused line costs no turn and no piece" with scenarios {
   })
 }
 
+test "a player can compare clicks, and the reply that it names does what it says" with scenarios {
+  with_game(() => {
+    opening = ["seed f4", "seed k2", "seed c4", "seed k6"]
+    output = two_people(opening + ["compare", "click a4", "seed h4"])
+    expect output.contains("X compares 73 clicks. The best are:\n")
+    expect output.contains("  click a4 ends 23 ahead after O's best last move, seed h4\n")
+    expect output.ends_with("X wins by 23 cells.\n")
+  })
+}
+
+test "there are no clicks to compare after the click" with scenarios {
+  with_game(() => {
+    expect two_people(["click f4", "compare"]).contains("The warmer has been clicked already.\n")
+  })
+}
+
 test "quitting, or the end of the input, leaves the game unfinished" with scenarios {
   with_game(() => {
     expect two_people(["quit", "seed c4"]).ends_with("move?\nThe game was left unfinished.\n")

@@ -1,8 +1,12 @@
 // What the program says to the players.
-import ./game { Game, Move, max_wall_cells, seeds_each, walls_each }
+import ./clicks { Outlook }
+import ./command { move_text }
+import ./game { Game, Move, Refusal, max_wall_cells, seeds_each, walls_each }
 import ./grid { Cell, cell_name }
 import ./growth { Growth, ripple_tick }
-import ./pouch { Player, Pouch }
+import ./pouch { Player, Pouch, other }
+
+const clicks_shown = 3
 
 pub const legend = "X O seeds   x o crystals   = tie   # wall   ~ ripple   ( ) click"
 
@@ -31,6 +35,7 @@ pub fn help() -> Text {
     crystal that reaches it first, an exact tie to nobody, and most cells wins.
 
     These don't use your turn:
+      compare       list your best clicks, and the last move that hurts each most
       show          draw the pouch again
       quit          leave the game
     """
@@ -67,6 +72,23 @@ pub fn announcement(player: Player, move: Move) -> Text {
   }
 
   "{player.letter} {action}"
+}
+
+fn standing(lead: Int) -> Text {
+  if lead == 0 { "level" } else if lead > 0 { "{lead} ahead" } else { "{-lead} behind" }
+}
+
+// Lists the first few of a player's clicks, which come best first.
+pub fn comparison(player: Player, outlooks: [Outlook]) -> Text {
+  if outlooks.is_empty() { return Refusal.clicked_already.message }
+
+  var text = "{player.letter} compares {outlooks.size} clicks. The best are:"
+  for outlook in outlooks.first_items(clicks_shown) {
+    text.add("\n  click {cell_name(outlook.click)} ends {standing(outlook.lead)}")
+    text.add(" after {other(player).letter}'s best last move, {move_text(outlook.reply)}")
+  }
+
+  text
 }
 
 // Says when the ripple wakes each of a player's seeds.

@@ -1,5 +1,6 @@
 // Plays one game over standard input and output.
 import io
+import ./clicks { compare_clicks }
 import ./command { parse_command }
 import ./game { Game, Move }
 import ./grid { Cell }
@@ -58,6 +59,7 @@ fn ask(game: Game, edit input: io.Reader) -> Move? {
         refusal = game.refusal(move) else return move
         Console.print(refusal.message)
       }
+      :compare => Console.print(messages.comparison(game.turn, compare_clicks(game)))
       :show => show(game)
       :help => Console.print(messages.help())
       :quit => return none
