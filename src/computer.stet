@@ -1,0 +1,72 @@
+// Chooses the computer's moves.
+import random { Rng }
+import ./clicks { below_every_lead, best_click }
+import ./game { Game, Move }
+import ./growth { grow }
+
+// Skill only changes where pieces go before the click.
+pub type Skill = novice | expert
+
+// How many seeds, and how many walls, each skill takes a closer look at.
+const novice_looks = 4
+const expert_looks = 6
+
+pub fn choose_move(game: Game, skill: Skill, edit rng: Rng) -> Move {
+  require game.phase is not :over(_)
+
+  if game.phase is :last_move(_) { return best_last_move(game) }
+  if best_click(game, click_floor(game)) is some(best) { return :click(best.click) }
+
+  var moves = game.placements()
+  rng.shuffle(edit moves)  // This also decides between moves that are equally good.
+  choice = match skill {
+    :novice => first_of_each_kind(moves, novice_looks).max_by(move => prospects(game, move))
+    :expert => {
+      promising = moves.sorted_by(move => -prospects(game, move))
+      first_of_each_kind(promising, expert_looks).min_by(move => threat(game.after(move)))
+    }
+  }
+
+  choice else panic("a player who can't place anything has clicked")
+}
+
+// Returns the lead that a click has to beat. A player who can still place a piece wants to stay
+// ahead, and one who can't has to take the best that there is.
+fn click_floor(game: Game) -> Int {
+  if game.placements().is_empty() { below_every_lead } else { 0 }
+}
+
+fn best_last_move(game: Game) -> Move {
+  var best = Move.pass, best_lead = game.after(:pass).final_lead(game.turn)
+  for move in game.placements() {
+    lead = game.after(move).final_lead(game.turn)
+    if lead > best_lead {
+      best = move
+      best_lead = lead
+    }
+  }
+
+  best
+}
+
+// Adds up the mover's lead over every place where the click might come.
+fn prospects(game: Game, move: Move) -> Int {
+  pouch = game.after(move).pouch
+  pouch.cells().sum(click => grow(pouch, click).lead(game.turn))
+}
+
+// Returns the lead that the next player could be sure of by clicking, or 0 if they'd rather wait.
+fn threat(game: Game) -> Int { best_click(game, click_floor(game))?.lead else 0 }
+
+// Keeps the first few seeds and the first few walls, in their order. A seed nearly always looks
+// better at first sight, so walls would otherwise never get a closer look.
+fn first_of_each_kind(moves: [Move], count: Int) -> List<Move> {
+  var kept = List<Move>()
+  for move in moves {
+    if kept.count(each => is_seed(each) == is_seed(move)) < count { kept.push(move) }
+  }
+
+  kept
+}
+
+fn is_seed(move: Move) -> Bool { move is :seed(_) }
