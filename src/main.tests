@@ -6,18 +6,20 @@ fn with_game(scene: fn()) { scenarios.run(main, autostart: false, scene) }
 test "a pouch's number decides its creases" with scenarios {
   with_game(() => {
     output = run_command("--pouch 7").stdout
-    expect output.starts_with("Who Clicks the Warmer, pouch 7\n")
+    expect output.starts_with("Who Clicks the Warmer, pouch 7: human (X) against novice (O)\n")
     expect output == run_command("--pouch 7").stdout
   })
 }
 
 test "a wrong option exits with 2" with scenarios {
-  with_game(() => { expect run_command("--pouch many").exit_code == 2 })
+  with_game(() => {
+    expect run_command(each("--pouch many", "-o cat")).exit_code == 2
+  })
 }
 
 // Plays in pouch 7, which has creases at b3, j5, i6 and j7.
 fn two_people(lines: [Str]) -> Text {
-  run = run_command("--pouch 7", input: lines.join("\n"))
+  run = run_command("--pouch 7 -o human", input: lines.join("\n"))
   expect run.exit_code == 0 and run.stderr == ""
   run.stdout
 }
@@ -69,4 +71,22 @@ test "quitting, or the end of the input, leaves the game unfinished" with scenar
 
 test "no input can crash the game" (input: List<u8>) with scenarios {
   with_game(() => { expect run_command("--pouch 7", input: input).exit_code == 0 })
+}
+
+test "the computer waits, and then punishes careless play with a click" with scenarios {
+  with_game(() => {
+    output =
+      run_command("--pouch 7", input: "wall b1\nwall c1\nwall d1\nseed k6\npass\n".repeat(2)).stdout
+    expect output.contains("O compares 73 clicks. Even the best could end ")
+    expect output.contains("O compares 73 clicks. The best are:\n")
+    expect output.contains("O wins by ")
+  })
+}
+
+test "the computer answers a click with its last move" with scenarios {
+  with_game(() => {
+    output = run_command("--pouch 7", input: "click f4\n").stdout
+    expect output.contains("O plants a seed at ")
+    expect output.ends_with("X 0, O 69, tied 0. O wins by 69 cells.\n")
+  })
 }

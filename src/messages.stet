@@ -10,9 +10,9 @@ const clicks_shown = 3
 
 pub const legend = "X O seeds   x o crystals   = tie   # wall   ~ ripple   ( ) click"
 
-pub fn welcome(pouch_number: Int) -> Text {
+pub fn welcome(pouch_number: Int, x: Str, o: Str) -> Text {
   """
-    Who Clicks the Warmer, pouch {pouch_number}
+    Who Clicks the Warmer, pouch {pouch_number}: {x} (X) against {o} (O)
 
     Plant seeds (seed c4) and pinch walls (wall e3 e5), until one of you clicks
     (click f4). The other gets one last move, and then the crystals race for the
@@ -89,6 +89,16 @@ pub fn comparison(player: Player, outlooks: [Outlook]) -> Text {
   }
 
   text
+}
+
+// The outlooks come best first, and there's at least one.
+pub fn waiting(player: Player, outlooks: [Outlook]) -> Text {
+  best = standing(outlooks[0].lead)
+  "{player.letter} compares {outlooks.size} clicks. Even the best could end {best}, so it waits."
+}
+
+pub fn forced_click(player: Player) -> Text {
+  "{player.letter} can't place anything, so it has to click."
 }
 
 // Says when the ripple wakes each of a player's seeds.

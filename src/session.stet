@@ -1,7 +1,9 @@
 // Plays one game over standard input and output.
 import io
+import random { Rng }
 import ./clicks { compare_clicks }
 import ./command { parse_command }
+import ./computer { Skill, choose_move }
 import ./game { Game, Move }
 import ./grid { Cell }
 import ./growth { grow }
@@ -9,9 +11,16 @@ import ./messages
 import ./picture
 import ./pouch { Player, Pouch }
 
-pub fn play(pouch_number: Int) {
-  Console.print(messages.welcome(pouch_number))
+pub table Seat | skill: Skill? {
+  human        | none
+  novice       | :novice
+  expert       | :expert
+}
+
+pub fn play(pouch_number: Int, x: Seat, o: Seat) {
+  Console.print(messages.welcome(pouch_number, x.name, o.name))
   var game = Game.new(Pouch.creased(pouch_number)), input = io.stdin()
+  var rng = random.new(pouch_number)
   loop {
     if game.phase is :over(click) {
       show_growth(game.pouch, click)
@@ -19,7 +28,14 @@ pub fn play(pouch_number: Int) {
     }
 
     show(game)
-    move = ask(game, edit input) else {
+    seat = if game.turn == :x { x } else { o }
+    choice = if seat.skill is some(skill) {
+      think(game, skill, edit rng)
+    } else {
+      ask(game, edit input)
+    }
+
+    move = choice else {
       Console.print("The game was left unfinished.")
       return
     }
@@ -42,6 +58,22 @@ fn show_growth(pouch: Pouch, click: Cell) {
   Console.print("\n{picture.draw_stages(pouch, click, growth)}\n")
   Console.print(messages.legend)
   Console.print("{messages.score(growth)}. {messages.verdict(growth)}")
+}
+
+// Chooses the computer's move, and says why it clicks or waits.
+fn think(game: Game, skill: Skill, edit rng: Rng) -> Move {
+  move = choose_move(game, skill, edit rng)
+  if game.phase is :placing {
+    outlooks = compare_clicks(game)
+    if move is :click(_) {
+      if game.placements().is_empty() { Console.print(messages.forced_click(game.turn)) }
+      Console.print(messages.comparison(game.turn, outlooks))
+    } else {
+      Console.print(messages.waiting(game.turn, outlooks))
+    }
+  }
+
+  move
 }
 
 // Asks until the player gives a legal move. Returns none if they quit, or the input ends.

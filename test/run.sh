@@ -11,3 +11,9 @@ expect_text usage
 
 "$PROGRAM" --pouch 7 < /dev/null > out
 expect_text 'a b c d e f g h i j k'
+
+# Two experts play a whole game, and a pouch's number repeats it exactly.
+"$PROGRAM" --pouch 7 -x expert -o expert < /dev/null > out
+expect_text 'The best are:'
+expect_text ', tied '
+"$PROGRAM" --pouch 7 -x expert -o expert < /dev/null | diff out -
