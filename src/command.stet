@@ -2,7 +2,7 @@
 import ./game { Move, Wall }
 import ./grid { Cell, cell_name, parse_cell }
 
-pub type Command = play(Move) | compare | show | help | quit
+pub type Command = play(Move) | preview(Cell) | compare | show | help | quit
 
 pub table Mistake | message: Str {
   unknown         | "That isn't a command. Type help to see them."
@@ -10,6 +10,7 @@ pub table Mistake | message: Str {
   seed_usage      | "Name one cell, as in: seed c4"
   wall_usage      | "Name a wall's two ends, or just one cell, as in: wall c3 c5"
   click_usage     | "Name one cell, as in: click f4"
+  try_usage       | "Name one cell, as in: try f4"
 }
 
 pub fn parse_command(line: Str) -> Command {
@@ -23,6 +24,8 @@ pub fn parse_command(line: Str) -> Command {
     ["click" | "c", cell] => :play(:click(read_cell(cell)))
     ["click" | "c", ..] => fail Mistake.click_usage
     ["pass"] => :play(:pass)
+    ["try" | "t", cell] => :preview(read_cell(cell))
+    ["try" | "t", ..] => fail Mistake.try_usage
     ["compare"] => :compare
     [] | ["show"] => :show
     ["help" | "?"] => :help

@@ -15,4 +15,5 @@ test "a mistake is named" {
   expect parse_command(each("seed", "s c3 c5")) fails :seed_usage
   expect parse_command(each("wall", "wall c3 c4 c5")) fails :wall_usage
   expect parse_command("click") fails :click_usage
+  expect parse_command("try") fails :try_usage
 }

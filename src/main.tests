@@ -56,6 +56,15 @@ test "a player can compare clicks, and the reply that it names does what it says
   })
 }
 
+test "a player can try a click without making it" with scenarios {
+  with_game(() => {
+    output = two_people(["seed c4", "seed i4", "try f4", "try a1"])
+    expect output.contains("\n4 x x X x x(=)o o O o o\n")
+    expect output.contains("If nothing more were placed: X 32, O 30, tied 7.\nX, your move?\n")
+    expect output.contains("That's outside the pouch.\nX, your move?\n")
+  })
+}
+
 test "there are no clicks to compare after the click" with scenarios {
   with_game(() => {
     expect two_people(["click f4", "compare"]).contains("The warmer has been clicked already.\n")

@@ -35,6 +35,7 @@ pub fn help() -> Text {
     crystal that reaches it first, an exact tie to nobody, and most cells wins.
 
     These don't use your turn:
+      try f4        see what a click there would grow, if nothing more were placed
       compare       list your best clicks, and the last move that hurts each most
       show          draw the pouch again
       quit          leave the game

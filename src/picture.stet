@@ -51,6 +51,14 @@ pub fn draw_pouch(pouch: Pouch, click: Cell?) -> Text {
   grid_lines(click, cell => spot_symbol(pouch.spots[cell])).join("\n")
 }
 
+// Draws only how the growth ends.
+pub fn draw_outcome(pouch: Pouch, click: Cell, growth: Growth) -> Text {
+  grid_lines(click, cell => {
+    spot = pouch.spots[cell]
+    if spot is :liquid { fate_symbol(growth.fate(cell)) } else { spot_symbol(spot) }
+  }).join("\n")
+}
+
 // Draws the growth in stages, the last of which shows how it ends.
 pub fn draw_stages(pouch: Pouch, click: Cell, growth: Growth) -> Text {
   ticks = stage_ticks(growth)

@@ -4,7 +4,7 @@ import random { Rng }
 import ./clicks { compare_clicks }
 import ./command { parse_command }
 import ./computer { Skill, choose_move }
-import ./game { Game, Move }
+import ./game { Game, Move, Refusal }
 import ./grid { Cell }
 import ./growth { grow }
 import ./messages
@@ -60,6 +60,17 @@ fn show_growth(pouch: Pouch, click: Cell) {
   Console.print("{messages.score(growth)}. {messages.verdict(growth)}")
 }
 
+fn preview(pouch: Pouch, click: Cell) {
+  if pouch.spots[click] is :outside {
+    Console.print(Refusal.outside.message)
+    return
+  }
+
+  growth = grow(pouch, click)
+  Console.print("\n{picture.draw_outcome(pouch, click, growth)}\n")
+  Console.print("If nothing more were placed: {messages.score(growth)}.")
+}
+
 // Chooses the computer's move, and says why it clicks or waits.
 fn think(game: Game, skill: Skill, edit rng: Rng) -> Move {
   move = choose_move(game, skill, edit rng)
@@ -91,6 +102,7 @@ fn ask(game: Game, edit input: io.Reader) -> Move? {
         refusal = game.refusal(move) else return move
         Console.print(refusal.message)
       }
+      :preview(click) => preview(game.pouch, click)
       :compare => Console.print(messages.comparison(game.turn, compare_clicks(game)))
       :show => show(game)
       :help => Console.print(messages.help())
