@@ -1,6 +1,7 @@
 // Plays one game over standard input and output.
 import io
 import random { Rng }
+import terminal
 import ./clicks { compare_clicks }
 import ./command { parse_command }
 import ./computer { Skill, choose_move }
@@ -8,6 +9,7 @@ import ./game { Game, Move, Refusal }
 import ./grid { Cell }
 import ./growth { grow }
 import ./messages
+import ./paint { paint }
 import ./picture
 import ./pouch { Player, Pouch }
 
@@ -45,9 +47,13 @@ pub fn play(pouch_number: Int, x: Seat, o: Seat) {
   }
 }
 
+fn print_picture(text: Str) {
+  Console.print("\n{paint(text, terminal.palette(:output))}\n")
+}
+
 fn show(game: Game) {
   click: Cell? = if game.phase is :last_move(cell) { cell } else { none }
-  Console.print("\n{picture.draw_pouch(game.pouch, click)}\n")
+  print_picture(picture.draw_pouch(game.pouch, click))
   Console.print(messages.hands(game))
 }
 
@@ -55,7 +61,7 @@ fn show_growth(pouch: Pouch, click: Cell) {
   growth = grow(pouch, click)
   Console.print("")
   for player in Player.all { Console.print(messages.wakings(pouch, click, player)) }
-  Console.print("\n{picture.draw_stages(pouch, click, growth)}\n")
+  print_picture(picture.draw_stages(pouch, click, growth))
   Console.print(messages.legend)
   Console.print("{messages.score(growth)}. {messages.verdict(growth)}")
 }
@@ -67,7 +73,7 @@ fn preview(pouch: Pouch, click: Cell) {
   }
 
   growth = grow(pouch, click)
-  Console.print("\n{picture.draw_outcome(pouch, click, growth)}\n")
+  print_picture(picture.draw_outcome(pouch, click, growth))
   Console.print("If nothing more were placed: {messages.score(growth)}.")
 }
 
