@@ -109,10 +109,26 @@ fn wall_refusal(pouch: Pouch, wall: Wall) -> Refusal? {
 
 // Lists the seeds and walls that the player whose turn it is could place.
 pub fn Game.placements(self) -> List<Move> {
+  claim every move in result { is_placement(move) and @allows(move) }
+  claim every move: Move {
+    if is_placement(move) and @allows(move) { result.has(move) }
+  }
+
   var moves = List<Move>()
   for first in 0..cell_count {
+    invariant every move in moves { is_placement(move) and @allows(move) }
+    invariant every move: Move {
+      if is_before(move, first, first) and @allows(move) { moves.has(move) }
+    }
+
     if @allows(:seed(first)) { moves.push(:seed(first)) }
     for last in first..cell_count {
+      invariant every move in moves { is_placement(move) and @allows(move) }
+      invariant if @allows(:seed(first)) { moves.has(:seed(first)) }
+      invariant every move: Move {
+        if is_before(move, first, last) and @allows(move) { moves.has(move) }
+      }
+
       wall = Move.wall(Wall { first, last })
       if @allows(wall) { moves.push(wall) }
     }
@@ -121,9 +137,58 @@ pub fn Game.placements(self) -> List<Move> {
   moves
 }
 
+pub spec fn is_placement(move: Move) -> Bool { move is :seed(_) | :wall(_) }
+
+// Says whether `placements` comes to the move before it comes to these two cells.
+spec fn is_before(move: Move, first: Int, last: Int) -> Bool {
+  match move {
+    :seed(cell) => cell < first
+    :wall(wall) => wall.first < first or (wall.first == first and wall.last < last)
+    :click(_) | :pass => false
+  }
+}
+
+// The most moves that the game can still last.
+spec fn moves_left(game: Game) -> Int {
+  match game.phase {
+    :placing => game.x_hand.seeds + game.x_hand.walls + game.o_hand.seeds + game.o_hand.walls + 2
+    :last_move(_) => 1
+    :over(_) => 0
+  }
+}
+
 // Returns the game as it stands after the move.
 pub fn Game.after(self, move: Move) -> Game {
   require @allows(move)
+  claim result.turn == other(@turn)
+
+  // A click is followed by exactly one move, and nothing else ends the game.
+  claim match @phase {
+    :placing => if move is :click(cell) {
+      result.phase == :last_move(cell)
+    } else {
+      result.phase == :placing
+    }
+    :last_move(cell) => result.phase == :over(cell)
+    :over(_) => false
+  }
+
+  // Nothing that has been placed is moved or covered.
+  claim every cell: Cell {
+    @pouch.spots[cell] is :liquid or result.pouch.spots[cell] == @pouch.spots[cell]
+  }
+
+  // The move places its own piece, and nothing else.
+  claim every cell: Cell {
+    result.pouch.spots[cell] == match move {
+      :seed(planted) if planted == cell => :seed(@turn)
+      :wall(wall) if wall.covers(cell) => :wall
+      else => @pouch.spots[cell]
+    }
+  }
+
+  // Every game ends.
+  claim 0 <= moves_left(result) < moves_left(self)
 
   var pouch = @pouch, hand = @hand(@turn)
   match move {
@@ -155,4 +220,17 @@ pub fn Game.after(self, move: Move) -> Game {
 pub fn Game.final_lead(self, player: Player) -> Int {
   :over(click) = @phase else panic("only a finished game has a score")
   grow(@pouch, click).lead(player)
+}
+
+// Whatever is left in the other player's hand, they can answer a click with a wall in any free
+// cell.
+pub proof fn no_click_is_free(game: Game, click: Cell, cell: Cell) {
+  require game.allows(:click(click)), game.pouch.spots[cell] is :liquid
+  claim game.after(:click(click)).allows(:wall(Wall { first: cell, last: cell }))
+}
+
+// A player always has a move, until the game is over.
+pub proof fn nobody_is_stuck(game: Game, cell: Cell) {
+  require game.phase is not :over(_), game.pouch.spots[cell] is not :outside
+  claim game.allows(:click(cell)) or game.allows(:pass)
 }
