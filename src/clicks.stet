@@ -12,13 +12,29 @@ pub fn lead_after(game: Game, click: Cell, reply: Move) -> Int {
   game.after(:click(click)).after(reply).final_lead(game.turn)
 }
 
+// Says whether the click is legal, and leads by at least this much after every legal last move.
+pub spec fn is_sure_of(game: Game, click: Cell, lead: Int) -> Bool {
+  game.allows(:click(click)) and every reply: Move {
+    if game.after(:click(click)).allows(reply) { lead_after(game, click, reply) >= lead }
+  }
+}
+
 // Finds the last move that hurts the click most. It stops at the first that holds the lead to
 // `floor` or less, for a caller that has no use for such a click.
 fn outlook(game: Game, click: Cell, floor: Int) -> Outlook {
+  require game.allows(:click(click))
+  claim result.click == click and game.after(:click(click)).allows(result.reply)
+  claim result.lead == lead_after(game, click, result.reply)
+  claim if result.lead > floor { is_sure_of(game, click, result.lead) }
+
   var worst = Outlook { click, reply: :pass, lead: lead_after(game, click, :pass) }
   if worst.lead <= floor { return worst }
 
-  for reply in game.after(:click(click)).placements() {
+  replies = game.after(:click(click)).placements()
+  for at, reply in replies {
+    invariant worst.lead <= lead_after(game, click, :pass)
+    invariant every tried in replies[..at] { worst.lead <= lead_after(game, click, tried) }
+
     lead = lead_after(game, click, reply)
     if lead < worst.lead { worst = Outlook { click, reply, lead } }
     if lead <= floor { break }
@@ -29,8 +45,20 @@ fn outlook(game: Game, click: Cell, floor: Int) -> Outlook {
 
 // Returns the click that's sure of the largest lead, if that's above `floor`.
 pub fn best_click(game: Game, floor: Int) -> Outlook? {
+  claim if result is some(best) {
+    best.lead > floor and is_sure_of(game, best.click, best.lead)
+  }
+
+  claim every click: Cell { not is_sure_of(game, click, (result?.lead else floor) + 1) }
+
   var best: Outlook? = none
   for click in 0..cell_count {
+    invariant if best is some(found) {
+      found.lead > floor and is_sure_of(game, found.click, found.lead)
+    }
+
+    invariant every tried in 0..click { not is_sure_of(game, tried, (best?.lead else floor) + 1) }
+
     if not game.allows(:click(click)) { continue }
     to_beat = best?.lead else floor
     candidate = outlook(game, click, to_beat)

@@ -1,7 +1,8 @@
 // Chooses the computer's moves.
 import random { Rng }
-import ./clicks { below_every_lead, best_click }
-import ./game { Game, Move }
+import ./clicks { below_every_lead, best_click, is_sure_of }
+import ./game { Game, Move, is_placement }
+import ./grid { Cell }
 import ./growth { grow }
 
 // Skill only changes where pieces go before the click.
@@ -13,6 +14,19 @@ const expert_looks = 6
 
 pub fn choose_move(game: Game, skill: Skill, edit rng: Rng) -> Move {
   require game.phase is not :over(_)
+  claim game.allows(result)
+
+  // While it could place a piece instead, it only clicks if it wins after every last move.
+  claim if result is :click(cell) {
+    every instead: Move {
+      if is_placement(instead) and game.allows(instead) { is_sure_of(game, cell, 1) }
+    }
+  }
+
+  // It never misses such a click.
+  claim every cell: Cell {
+    if is_sure_of(game, cell, 1) { result is :click(chosen) and is_sure_of(game, chosen, 1) }
+  }
 
   if game.phase is :last_move(_) { return best_last_move(game) }
   if best_click(game, click_floor(game)) is some(best) { return :click(best.click) }
@@ -37,6 +51,9 @@ fn click_floor(game: Game) -> Int {
 }
 
 fn best_last_move(game: Game) -> Move {
+  require game.phase is :last_move(_)
+  claim game.allows(result) and result is not :click(_)
+
   var best = Move.pass, best_lead = game.after(:pass).final_lead(game.turn)
   for move in game.placements() {
     lead = game.after(move).final_lead(game.turn)
@@ -61,6 +78,8 @@ fn threat(game: Game) -> Int { best_click(game, click_floor(game))?.lead else 0 
 // Keeps the first few seeds and the first few walls, in their order. A seed nearly always looks
 // better at first sight, so walls would otherwise never get a closer look.
 fn first_of_each_kind(moves: [Move], count: Int) -> List<Move> {
+  claim every move in result { moves.has(move) }
+
   var kept = List<Move>()
   for move in moves {
     if kept.count(each => is_seed(each) == is_seed(move)) < count { kept.push(move) }
