@@ -1,8 +1,10 @@
 // What a click sets off. A ripple spreads from it at a cell each tick, even through walls, and
 // wakes each seed that it reaches. A woken seed's crystal grows more slowly, and has to go around
 // walls.
-import ./grid { Cell, cell_count, column_of, distance, width }
+import ./grid { Cell, cell_count, column_of, distance, height, width }
 import ./pouch { Player, Pouch, other }
+
+part routes
 
 // How long a crystal takes to grow by one cell.
 const ticks_per_step = 2
@@ -24,25 +26,80 @@ pub fn ripple_tick(click: Cell, cell: Cell) -> Int { distance(click, cell) }
 // The players can be worked out apart. If a crystal's way to a cell leads through one that a rival
 // reached first, then the rival gets to the end of that way first too.
 pub fn grow(pouch: Pouch, click: Cell) -> Growth {
+  claim is_settled(pouch, click, :x, result.x) and is_settled(pouch, click, :o, result.o)
+
   Growth { x: arrivals(pouch, click, :x), o: arrivals(pouch, click, :o) }
 }
 
+// No tick is too soon: each comes from a seed's waking, or from a neighbor that was there in time.
+spec fn is_earned(pouch: Pouch, click: Cell, player: Player, ticks: Arrivals) -> Bool {
+  every cell in 0..cell_count {
+    if ticks[cell] != unreached {
+      pouch.is_open(cell)
+        and ((pouch.spots[cell] == :seed(player) and ticks[cell] == distance(click, cell))
+          or soonest_neighbor(ticks, cell) + ticks_per_step <= ticks[cell])
+    }
+  }
+}
+
+spec fn is_awake(pouch: Pouch, click: Cell, player: Player, ticks: Arrivals) -> Bool {
+  every cell in 0..cell_count {
+    if pouch.spots[cell] == :seed(player) { ticks[cell] <= distance(click, cell) }
+  }
+}
+
+spec fn is_prompt(pouch: Pouch, ticks: Arrivals, cell: Cell) -> Bool {
+  not pouch.is_open(cell) or ticks[cell] <= soonest_neighbor(ticks, cell) + ticks_per_step
+}
+
+spec fn is_settled(pouch: Pouch, click: Cell, player: Player, ticks: Arrivals) -> Bool {
+  is_earned(pouch, click, player, ticks)
+    and is_awake(pouch, click, player, ticks)
+    and every cell in 0..cell_count { is_prompt(pouch, ticks, cell) }
+}
+
 fn arrivals(pouch: Pouch, click: Cell, player: Player) -> Arrivals {
+  claim is_settled(pouch, click, player, result)
+  claim terminates
+  claim never panics
+
   var ticks: Arrivals = [unreached; cell_count]
   for cell in 0..cell_count {
+    invariant every each in 0..cell_count {
+      ticks[each]
+        == if each < cell and pouch.spots[each] == :seed(player) {
+          distance(click, each)
+        } else {
+          unreached
+        }
+    }
+
     if pouch.spots[cell] == :seed(player) { ticks[cell] = ripple_tick(click, cell) }
   }
 
   // Sweeping both ways settles a pouch in a few rounds, where one way would take a dozen.
   loop {
-    for cell in reverse 0..cell_count { _ = hasten(pouch, edit ticks, cell) }
+    invariant is_earned(pouch, click, player, ticks) and is_awake(pouch, click, player, ticks)
+    decreases ticks.sum()
 
-    var is_settled = true
-    for cell in 0..cell_count {
-      if hasten(pouch, edit ticks, cell) { is_settled = false }
+    spec total = ticks.sum()
+    for cell in reverse 0..cell_count {
+      invariant is_earned(pouch, click, player, ticks) and is_awake(pouch, click, player, ticks)
+      invariant ticks.sum() <= total
+
+      _ = hasten(pouch, edit ticks, cell)
     }
 
-    if is_settled { return ticks }
+    var has_changed = false
+    for cell in 0..cell_count {
+      invariant is_earned(pouch, click, player, ticks) and is_awake(pouch, click, player, ticks)
+      invariant if has_changed { ticks.sum() < total } else { ticks.sum() <= total }
+      invariant has_changed or every done in 0..cell { is_prompt(pouch, ticks, done) }
+
+      if hasten(pouch, edit ticks, cell) { has_changed = true }
+    }
+
+    if not has_changed { return ticks }
   }
 }
 
@@ -50,15 +107,20 @@ fn arrivals(pouch: Pouch, click: Cell, player: Player) -> Arrivals {
 inline fn hasten(pouch: Pouch, edit ticks: Arrivals, cell: Cell) -> Bool {
   if not pouch.is_open(cell) { return false }
 
+  soonest = soonest_neighbor(ticks, cell)
+  if soonest + ticks_per_step >= ticks[cell] { return false }
+
+  ticks[cell] = soonest + ticks_per_step
+  true
+}
+
+inline fn soonest_neighbor(ticks: Arrivals, cell: Cell) -> Int {
   var soonest: Int = unreached
   if column_of(cell) > 0 { soonest = min(soonest, ticks[cell - 1]) }
   if column_of(cell) < width - 1 { soonest = min(soonest, ticks[cell + 1]) }
   if cell >= width { soonest = min(soonest, ticks[cell - width]) }
   if cell + width < cell_count { soonest = min(soonest, ticks[cell + width]) }
-  if soonest + ticks_per_step >= ticks[cell] { return false }
-
-  ticks[cell] = soonest + ticks_per_step
-  true
+  soonest
 }
 
 pub fn Growth.fate(self, cell: Cell) -> Fate {
