@@ -9,6 +9,10 @@ pub const below_every_lead = -cell_count - 1
 pub data Outlook { click: Cell, reply: Move, lead: Int }
 
 pub fn lead_after(game: Game, click: Cell, reply: Move) -> Int {
+  require game.allows(:click(click)), game.after(:click(click)).allows(reply)
+  claim never panics
+  claim terminates
+
   game.after(:click(click)).after(reply).final_lead(game.turn)
 }
 

@@ -15,6 +15,7 @@ const expert_looks = 6
 pub fn choose_move(game: Game, skill: Skill, edit rng: Rng) -> Move {
   require game.phase is not :over(_)
   claim game.allows(result)
+  claim terminates
 
   // While it could place a piece instead, it only clicks if it wins after every last move.
   claim if result is :click(cell) {
@@ -53,9 +54,19 @@ fn click_floor(game: Game) -> Int {
 fn best_last_move(game: Game) -> Move {
   require game.phase is :last_move(_)
   claim game.allows(result) and result is not :click(_)
+  claim every move: Move {
+    if game.allows(move) {
+      game.after(move).final_lead(game.turn) <= game.after(result).final_lead(game.turn)
+    }
+  }
 
   var best = Move.pass, best_lead = game.after(:pass).final_lead(game.turn)
-  for move in game.placements() {
+  moves = game.placements()
+  for at, move in moves {
+    invariant best_lead == game.after(best).final_lead(game.turn)
+    invariant best_lead >= game.after(:pass).final_lead(game.turn)
+    invariant every tried in moves[..at] { game.after(tried).final_lead(game.turn) <= best_lead }
+
     lead = game.after(move).final_lead(game.turn)
     if lead > best_lead {
       best = move

@@ -218,6 +218,10 @@ pub fn Game.after(self, move: Move) -> Game {
 
 // Returns how many cells the player has won by, which is negative if they lost.
 pub fn Game.final_lead(self, player: Player) -> Int {
+  require @phase is :over(_)
+  claim never panics
+  claim terminates
+
   :over(click) = @phase else panic("only a finished game has a score")
   grow(@pouch, click).lead(player)
 }

@@ -137,6 +137,8 @@ pub fn Growth.tick(self, cell: Cell) -> Int? {
 
 // Counts the cells that end this way.
 pub fn Growth.count(self, fate: Fate) -> Int {
+  claim result == range_list(0, cell_count).count(cell => @fate(cell) == fate)
+
   var count = 0
   for cell in 0..cell_count {
     if @fate(cell) == fate { count += 1 }
@@ -147,5 +149,7 @@ pub fn Growth.count(self, fate: Fate) -> Int {
 
 // Returns how many more cells the player wins than the other does.
 pub fn Growth.lead(self, player: Player) -> Int {
+  claim result == (@count(:won(:x)) - @count(:won(:o))) * if player == :x { 1 } else { -1 }
+
   @count(:won(player)) - @count(:won(other(player)))
 }
