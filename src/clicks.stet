@@ -57,12 +57,6 @@ pub fn best_click(game: Game, floor: Int) -> Outlook? {
 
   var best: Outlook? = none
   for click in 0..cell_count {
-    invariant if best is some(found) {
-      found.lead > floor and is_sure_of(game, found.click, found.lead)
-    }
-
-    invariant every tried in 0..click { not is_sure_of(game, tried, (best?.lead else floor) + 1) }
-
     if not game.allows(:click(click)) { continue }
     to_beat = best?.lead else floor
     candidate = outlook(game, click, to_beat)

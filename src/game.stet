@@ -116,15 +116,8 @@ pub fn Game.placements(self) -> List<Move> {
 
   var moves = List<Move>()
   for first in 0..cell_count {
-    invariant every move in moves { is_placement(move) and @allows(move) }
-    invariant every move: Move {
-      if is_before(move, first, first) and @allows(move) { moves.has(move) }
-    }
-
     if @allows(:seed(first)) { moves.push(:seed(first)) }
     for last in first..cell_count {
-      invariant every move in moves { is_placement(move) and @allows(move) }
-      invariant if @allows(:seed(first)) { moves.has(:seed(first)) }
       invariant every move: Move {
         if is_before(move, first, last) and @allows(move) { moves.has(move) }
       }

@@ -92,7 +92,6 @@ fn arrivals(pouch: Pouch, click: Cell, player: Player) -> Arrivals {
 
     var has_changed = false
     for cell in 0..cell_count {
-      invariant is_earned(pouch, click, player, ticks) and is_awake(pouch, click, player, ticks)
       invariant if has_changed { ticks.sum() < total } else { ticks.sum() <= total }
       invariant has_changed or every done in 0..cell { is_prompt(pouch, ticks, done) }
 

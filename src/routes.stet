@@ -96,6 +96,8 @@ pub proof fn seeds_are_safe(pouch: Pouch, click: Cell, player: Player, cell: Cel
   claim grow(pouch, click).tick(cell) == distance(click, cell)
 
   growth = grow(pouch, click)
+
+  // The owner's crystal is there no sooner than the ripple, and the rival's is later.
   trails_the_ripple(pouch, click, :x, growth.x, cell)
   trails_the_ripple(pouch, click, :o, growth.o, cell)
 }
@@ -152,8 +154,6 @@ proof fn no_route_is_faster(
     previous = route[route.size - 2]
     no_route_is_faster(pouch, click, player, ticks, route[..route.size - 1], previous)
     is_far_from_unreached(pouch, click, player, ticks, previous)
-    prove soonest_neighbor(ticks, cell) <= ticks[previous]
-    prove is_prompt(pouch, ticks, cell)
   }
 }
 
