@@ -17,3 +17,20 @@ expect_text 'a b c d e f g h i j k'
 expect_text 'The best are:'
 expect_text ', tied '
 "$PROGRAM" --pouch 7 -x expert -o expert < /dev/null | diff out -
+
+# A line has no length limit, and nor has the number of mistakes.
+{ head -c 20000000 /dev/zero | tr '\0' x; echo; yes 'seed z9' | head -n 2000; echo 'click f4'; } > in
+"$PROGRAM" --pouch 7 < in > out
+expect_text "That isn't a command."
+expect_text 'O wins by 69 cells.'
+
+# Each prompt is printed before the answer is read, even into a pipe.
+mkfifo answers
+"$PROGRAM" --pouch 7 < answers | {
+  exec 3> answers
+  while read -r line; do
+    echo "$line"
+    if [ "$line" = 'X, your move?' ]; then echo quit >&3; fi
+  done
+} > out
+expect_text 'The game was left unfinished.'
