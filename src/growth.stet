@@ -77,7 +77,8 @@ fn arrivals(pouch: Pouch, click: Cell, player: Player) -> Arrivals {
     if pouch.spots[cell] == :seed(player) { ticks[cell] = ripple_tick(click, cell) }
   }
 
-  // Sweeping both ways settles a pouch in a few rounds, where one way would take a dozen.
+  // A sweep carries growth far in its own direction, but only a step against it, so we sweep both
+  // ways.
   loop {
     invariant is_earned(pouch, click, player, ticks) and is_awake(pouch, click, player, ticks)
     decreases ticks.sum()
