@@ -21,3 +21,17 @@ The spec is a short brief. These are the readings that I chose, and the owner ma
 5. The computer clicks early only if it stays ahead after every possible last move.
 6. Nothing that has been placed is ever moved or covered, and a refused move costs nothing.
 7. Every game ends.
+
+## Other rules
+- Commands ignore case and extra spaces, and a wall's ends may come in either order. `s`, `w`, `c`,
+  `t`, `q` and `?` are short for seed, wall, click, try, quit and help. A blank line is `show`.
+- A line that's refused says why, and the same player is asked again.
+- A click may be on a seed or a wall, and the last move may use the clicked cell if it's free.
+- Walls belong to nobody and score nothing. A seed's own cell scores. Equal scores are a draw.
+- For the computer, a sure draw isn't "ahead", so it waits.
+- The novice and the expert click by the same rule, and both make the best last move. They differ
+  only in where they place pieces before the click.
+- On each turn before the click, the computer says how its best click would end.
+- The growth is printed in at most six stages, which each add about as many cells.
+- `quit`, or the end of the input, leaves the game unfinished and exits with 0. Input that can't be
+  read exits with 1, and a wrong option with 2.
