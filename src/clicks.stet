@@ -66,8 +66,38 @@ pub fn best_click(game: Game, floor: Int) -> Outlook? {
   best
 }
 
+// Says whether the reply is legal and gives just this lead, and no other reply gives less.
+pub spec fn is_accurate(game: Game, rated: Outlook) -> Bool {
+  is_sure_of(game, rated.click, rated.lead)
+    and game.after(:click(rated.click)).allows(rated.reply)
+    and lead_after(game, rated.click, rated.reply) == rated.lead
+}
+
 // Rates every click, best first.
 pub fn compare_clicks(game: Game) -> List<Outlook> {
-  clicks = game.pouch.cells().filter(cell => game.allows(:click(cell)))
-  clicks.map(click => outlook(game, click, below_every_lead)).sorted_by(each => -each.lead)
+  claim every rated in result { is_accurate(game, rated) }
+  claim every i in 1..result.size { result[i - 1].lead >= result[i].lead }
+
+  // Each legal click is listed once.
+  claim every click: Cell {
+    result.count(rated => rated.click == click) == if game.allows(:click(click)) { 1 } else { 0 }
+  }
+
+  // No click is sure of more than the first.
+  claim if result.first() is some(best) {
+    every click: Cell { not is_sure_of(game, click, best.lead + 1) }
+  }
+
+  var outlooks = List<Outlook>()
+  for click in 0..cell_count {
+    invariant every rated in outlooks { is_accurate(game, rated) }
+    invariant every cell: Cell {
+      outlooks.count(rated => rated.click == cell)
+        == if cell < click and game.allows(:click(cell)) { 1 } else { 0 }
+    }
+
+    if game.allows(:click(click)) { outlooks.push(outlook(game, click, below_every_lead)) }
+  }
+
+  outlooks.sorted_by(each => -each.lead)
 }
