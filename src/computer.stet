@@ -29,6 +29,22 @@ pub fn choose_move(game: Game, skill: Skill, edit rng: Rng) -> Move {
     if is_sure_of(game, cell, 1) { result is :click(chosen) and is_sure_of(game, chosen, 1) }
   }
 
+  // Whether early or forced, its click is sure of as much as any other.
+  claim if result is :click(chosen) {
+    every cell: Cell, lead: Int {
+      if is_sure_of(game, cell, lead) { is_sure_of(game, chosen, lead) }
+    }
+  }
+
+  // At either skill, no last move would have ended better.
+  claim if game.phase is :last_move(_) {
+    every move: Move {
+      if game.allows(move) {
+        game.after(move).final_lead(game.turn) <= game.after(result).final_lead(game.turn)
+      }
+    }
+  }
+
   if game.phase is :last_move(_) { return best_last_move(game) }
   if best_click(game, click_floor(game)) is some(best) { return :click(best.click) }
 
