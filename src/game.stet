@@ -132,6 +132,11 @@ pub fn Game.placements(self) -> List<Move> {
 
 pub spec fn is_placement(move: Move) -> Bool { move is :seed(_) | :wall(_) }
 
+// Says whether the player whose turn it is has any seed or wall that they could place.
+pub spec fn can_place(game: Game) -> Bool {
+  any move: Move { is_placement(move) and game.allows(move) }
+}
+
 // Says whether `placements` comes to the move before it comes to these two cells.
 spec fn is_before(move: Move, first: Int, last: Int) -> Bool {
   match move {

@@ -2,10 +2,10 @@
 import io
 import random { Rng }
 import terminal
-import ./clicks { compare_clicks }
+import ./clicks { compare_clicks, is_sure_of }
 import ./command { parse_command }
 import ./computer { Skill, choose_move }
-import ./game { Game, Move, Refusal }
+import ./game { Game, Move, Refusal, can_place }
 import ./grid { Cell }
 import ./growth { grow }
 import ./messages
@@ -79,6 +79,28 @@ fn preview(pouch: Pouch, click: Cell) {
 
 // Chooses the computer's move, and says why it clicks or waits.
 fn think(game: Game, skill: Skill, edit rng: Rng) -> Move {
+  require game.phase is not :over(_)
+
+  // It says that it has to click just when it can't place anything.
+  claim Console.print.calls.map(call => call.args.t)
+    == if game.phase is :last_move(_) {
+      []
+    } else if not can_place(game) {
+      [messages.forced_click(game.turn), messages.comparison(game.turn, compare_clicks(game))]
+    } else if result is :click(_) {
+      [messages.comparison(game.turn, compare_clicks(game))]
+    } else {
+      [messages.waiting(game.turn, compare_clicks(game))]
+    }
+
+  // It never gives a lead as its reason to wait, and it gets the lead that it lists first.
+  claim before messages.waiting(_, outlooks) { outlooks.size > 0 and outlooks[0].lead <= 0 }
+  claim before messages.comparison(_, outlooks) {
+    any choose_move returned :click(click) {
+      outlooks.size > 0 and is_sure_of(game, click, outlooks[0].lead)
+    }
+  }
+
   move = choose_move(game, skill, edit rng)
   if game.phase is :placing {
     outlooks = compare_clicks(game)
