@@ -1,0 +1,80 @@
+import ./game { Wall }
+import ./growth { grow }
+import ./helpers { at, click, game_after, pouch_of, seed, wall }
+
+test standing {
+  23  => "23 ahead"
+  1   => "1 ahead"
+  0   => "level"
+  -1  => "1 behind"
+  -69 => "69 behind"
+}
+
+// Reads the lead in a line, as a player would.
+fn lead_in(line: Str) -> Int? {
+  words = line.replace(",", "").words().map(word => "{word}")
+  if words.has("level") { return 0 }
+  if words.find("ahead") is some(at) { return Int(try words[at - 1].to_u64()) }
+  -Int(try words[(try words.find("behind")) - 1].to_u64())
+}
+
+test "every lead reads back from the list of clicks, and from the reason to wait" {
+  for lead in -77..=77 {
+    outlooks = [
+      Outlook { click: 5, reply: :pass, lead },
+      Outlook { click: 6, reply: :pass, lead: -77 },
+    ]
+    expect lead_in(comparison(:x, outlooks).lines()[1]) == lead
+    expect lead_in(comparison(:o, outlooks).lines()[1]) == lead
+    expect lead_in(waiting(:x, outlooks)) == lead and lead_in(waiting(:o, outlooks)) == lead
+  }
+}
+
+test "the first three clicks are listed, each with its own lead and last move" {
+  outlooks = [
+    Outlook { click: at("f4"), reply: seed("c2"), lead: 5 },
+    Outlook { click: at("b2"), reply: wall("e3", "e5"), lead: 0 },
+    Outlook { click: at("k6"), reply: :pass, lead: -2 },
+    Outlook { click: at("a4"), reply: :pass, lead: -9 },
+  ]
+
+  expect comparison(:o, outlooks).lines() == [
+    "O compares 4 clicks. The best are:",
+    "  click f4 ends 5 ahead after X's best last move, seed c2",
+    "  click b2 ends level after X's best last move, wall e3 e5",
+    "  click k6 ends 2 behind after X's best last move, pass",
+  ]
+
+  expect waiting(:o, outlooks[2..])
+    == "O compares 2 clicks. Even the best could end 2 behind, so it waits."
+}
+
+test "a forced click names its player" {
+  expect forced_click(:o) == "O can't place anything, so it has to click."
+}
+
+test announcement {
+  :x, seed("c4")       => "X plants a seed at c4."
+  :o, wall("e3", "e3") => "O pinches a wall at e3."
+  :x, wall("e5", "e3") => "X pinches a wall from e3 to e5."
+  :o, click("k6")      => "O clicks at k6!"
+  :x, Move.pass        => "X passes."
+}
+
+fn ending(row: Str, clicked: Str) -> Text {
+  growth = grow(pouch_of([row]), at(clicked))
+  "{score(growth)}. {verdict(growth)}"
+}
+
+test ending {
+  "X.......O", "a1" => "X 6, O 2, tied 1. X wins by 4 cells."
+  "X.......O", "e1" => "X 4, O 4, tied 1. It's a draw."
+  "X.#O", "a1"      => "X 2, O 1, tied 0. X wins by 1 cell."
+  "X#.O#.", "a1"    => "X 1, O 2, tied 0. O wins by 1 cell."
+}
+
+test "a player's seeds are listed in the order that they wake" {
+  pouch = pouch_of(["X.#..X...X."])
+  expect wakings(pouch, at("g1"), :x) == "X's seeds wake: f1 at tick 1, j1 at tick 3, a1 at tick 6."
+  expect wakings(pouch, at("g1"), :o) == "O has no seeds to wake."
+}
