@@ -1,6 +1,6 @@
 import ./game { Game, Move, Wall }
 import ./grid { Cell, cell_count, parse_cell, width }
-import ./pouch { Pouch }
+import ./pouch { Player, Pouch }
 
 pub fn at(name: Str) -> Cell { parse_cell(name) else panic("there's no cell {name}") }
 
@@ -42,6 +42,19 @@ pub fn random_game(pouch_number: Int, choices: [u16]) -> Game {
     moves = game.placements()
     if moves.is_empty() { break }
     game = game.after(moves[Int(choice) % moves.size])
+  }
+
+  game
+}
+
+// Plays this many placements. The planter plants all of their seeds before any wall, and
+// the other pinches all of their walls first.
+pub fn lopsided_game(planter: Player, move_count: Int) -> Game {
+  var game = Game.new(Pouch.smooth())
+  for _ in 0..move_count {
+    moves = game.placements()
+    preferred = moves.first_where(move => (move is :seed(_)) == (game.turn == planter))
+    game = game.after(preferred else moves[0])
   }
 
   game

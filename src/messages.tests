@@ -1,6 +1,5 @@
-import ./game { Wall }
 import ./growth { grow }
-import ./helpers { at, click, game_after, pouch_of, seed, wall }
+import ./helpers { at, click, game_after, lopsided_game, pouch_of, seed, wall }
 
 test standing {
   23  => "23 ahead"
@@ -77,4 +76,28 @@ test "a player's seeds are listed in the order that they wake" {
   pouch = pouch_of(["X.#..X...X."])
   expect wakings(pouch, at("g1"), :x) == "X's seeds wake: f1 at tick 1, j1 at tick 3, a1 at tick 6."
   expect wakings(pouch, at("g1"), :o) == "O has no seeds to wake."
+}
+
+test "the last move is offered a seed just when its own player has one" {
+  game = lopsided_game(each(Player.all), each(0..=14)).after(click("f4"))
+  planted = game.pouch.spots.count(spot => spot == :seed(game.turn))
+  choices = if planted < 4 { "seed, wall or pass" } else { "wall or pass" }
+  expect prompt(game) == "{game.turn.letter}, your last move before the click at f4: {choices}?"
+}
+
+test "a player is told to click only when they can't place anything" {
+  move_count = each(0..14)
+  expect prompt(lopsided_game(each(Player.all), move_count))
+    == if move_count % 2 == 0 { "X, your move?" } else { "O, your move?" }
+  expect prompt(lopsided_game(:x, 14)) == "X, you can't place anything, so click where?"
+}
+
+test "a player with pieces but no room for them is told to click" {
+  game = Game.new(pouch_of(["X#."])).after(seed("c1"))
+  expect prompt(game) == "O, you can't place anything, so click where?"
+}
+
+test "each hand is shown as its own player's" {
+  expect hands(lopsided_game(:x, 5)) == "X has 1 seed and 3 walls. O has 4 seeds and 1 wall."
+  expect hands(lopsided_game(:o, 8)) == "X has 3 seeds and 0 walls. O has 0 seeds and 3 walls."
 }
