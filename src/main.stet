@@ -12,6 +12,13 @@ data Options {
 Options is cli.Cli { x as "-x", o as "-o", pouch as "--pouch NUMBER" }
 
 fn main() -> u8 {
+  // The game gets the seats and the pouch that were asked for.
+  claim before session.play(number, x, o) {
+    any cli.read<Options>(_, _, _, _, _) returned given {
+      x == given.x and o == given.o and (given.pouch is none or given.pouch == number)
+    }
+  }
+
   options = cli.read<Options>("warmer") catch e { return cli.report(e) }
   number = options.pouch else (1 + Random.below(9999))
   session.play(number, options.x, options.o) catch e { return io.report(1, "warmer: {e}") }

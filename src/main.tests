@@ -1,5 +1,11 @@
 // These tests run the real main on a simulated machine.
+import random
 import server/scenarios { run_command }
+import ./computer { Skill, choose_move }
+import ./game { Game }
+import ./helpers { seed }
+import ./messages { announcement }
+import ./pouch { Player, Pouch }
 
 fn with_game(scene: fn()) { scenarios.run(main, autostart: false, scene) }
 
@@ -8,6 +14,14 @@ test "a pouch's number decides its creases" with scenarios {
     output = run_command("--pouch 7").stdout
     expect output.starts_with("Who Clicks the Warmer, pouch 7: human (X) against novice (O)\n")
     expect output == run_command("--pouch 7").stdout
+  })
+}
+
+test "the number of a random pouch brings it back" with scenarios {
+  with_game(() => {
+    output = run_command("").stdout
+    number = output.words().list()[5].trim_suffix(":")
+    expect output == run_command("--pouch {number}").stdout
   })
 }
 
@@ -97,5 +111,35 @@ test "the computer answers a click with its last move" with scenarios {
     output = run_command("--pouch 7", input: "click f4\n").stdout
     expect output.contains("O plants a seed at ")
     expect output.ends_with("X 0, O 69, tied 0. O wins by 69 cells.\n")
+  })
+}
+
+// Announces the computer's answer in pouch 7, when the other player's first move is a seed at h4.
+fn answer_to_h4(computer: Player, skill: Skill) -> Text {
+  var game = Game.new(Pouch.creased(7)), rng = random.new(7)
+  if computer == :x { game = game.after(choose_move(game, skill, edit rng)) }
+  announcement(computer, choose_move(game.after(seed("h4")), skill, edit rng))
+}
+
+test "the computer plays with the skill that its seat is named for" with scenarios {
+  with_game(() => {
+    computer = each(Player.all)
+    expect answer_to_h4(computer, :novice) != answer_to_h4(computer, :expert)
+    for skill in Skill.all {
+      seats = if computer == :x { "-x {skill.name} -o human" } else { "-o {skill.name}" }
+      output = run_command("--pouch 7 {seats}", input: "seed h4").stdout
+      expect output.contains(answer_to_h4(computer, skill))
+    }
+  })
+}
+
+test "a person makes their own last move after the computer's click" with scenarios {
+  with_game(() => {
+    skill = each(Skill.all).name
+    input = "wall b1\nwall c1\nwall d1\nseed k6\npass\n"
+    output = run_command("--pouch 7 -x {skill} -o human", input: input).stdout
+    expect output.starts_with("Who Clicks the Warmer, pouch 7: {skill} (X) against human (O)\n")
+    expect output.contains("X clicks at ") and output.contains("O, your last move before the click")
+    expect not output.contains("X, your") and not output.contains("O compares")
   })
 }

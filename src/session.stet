@@ -19,7 +19,24 @@ pub table Seat | skill: Skill? {
   expert       | :expert
 }
 
+// Says whether the player whose turn it is has this seat.
+spec fn is_turn_of(game: Game, seat: Seat, x: Seat, o: Seat) -> Bool {
+  match game.turn {
+    :x => seat == x
+    :o => seat == o
+  }
+}
+
 pub fn play(pouch_number: Int, x: Seat, o: Seat) {
+  // Each seat plays as it's named, and makes only its own player's moves, the last move included.
+  claim before ask(game, _) { is_turn_of(game, :human, x, o) }
+  claim before choose_move(game, skill, _) {
+    match skill {
+      :novice => is_turn_of(game, :novice, x, o)
+      :expert => is_turn_of(game, :expert, x, o)
+    }
+  }
+
   Console.print(messages.welcome(pouch_number, x.name, o.name))
   var game = Game.new(Pouch.creased(pouch_number)), input = io.stdin()
   var rng = random.new(pouch_number)
