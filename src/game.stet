@@ -3,6 +3,8 @@ import ./grid { Cell, cell_count, column_of, distance, row_of }
 import ./growth { grow }
 import ./pouch { Player, Pouch, other }
 
+part legality
+
 pub const seeds_each = 4
 pub const walls_each = 3
 pub const max_wall_cells = 3
@@ -47,6 +49,9 @@ fn Wall.covers(self, cell: Cell) -> Bool {
 }
 
 pub fn Game.new(pouch: Pouch) -> Game {
+  claim result.pouch == pouch and result.turn == :x and result.phase == :placing
+  claim every player: Player { result.hand(player) == Hand { seeds: 4, walls: 3 } }
+
   hand = Hand { seeds: seeds_each, walls: walls_each }
   Game { pouch, turn: :x, phase: :placing, x_hand: hand, o_hand: hand }
 }
@@ -57,6 +62,8 @@ pub fn Game.hand(self, player: Player) -> Hand {
 
 // Says why the player whose turn it is can't make the move, or returns none if they can.
 pub fn Game.refusal(self, move: Move) -> Refusal? {
+  claim (result is none) == is_legal(self, move)
+
   if @phase is :over(_) { return :game_over }
 
   is_last = @phase is :last_move(_)
@@ -180,10 +187,15 @@ pub fn Game.after(self, move: Move) -> Game {
   claim every cell: Cell {
     result.pouch.spots[cell] == match move {
       :seed(planted) if planted == cell => :seed(@turn)
-      :wall(wall) if wall.covers(cell) => :wall
+      :wall(wall) if is_along(wall, cell) => :wall
       else => @pouch.spots[cell]
     }
   }
+
+  // It costs its player that one piece, though a last wall may come from an empty hand.
+  claim result.hand(other(@turn)) == @hand(other(@turn))
+  claim result.hand(@turn).seeds == @hand(@turn).seeds - Int(move is :seed(_))
+  claim result.hand(@turn).walls == max(@hand(@turn).walls - Int(move is :wall(_)), 0)
 
   // Every game ends.
   claim 0 <= moves_left(result) < moves_left(self)

@@ -16,6 +16,15 @@ pub fn distance(from: Cell, to: Cell) -> Int {
   (column_of(from) - column_of(to)).abs() + (row_of(from) - row_of(to)).abs()
 }
 
+// The other proofs measure the board by these three functions, so they're tied down here.
+pub proof fn board_is_a_grid(column: Int, row: Int, to_column: Int, to_row: Int) {
+  require 0 <= column < 11, 0 <= row < 7, 0 <= to_column < 11, 0 <= to_row < 7
+  claim cell_count == 77
+  claim column_of(11 * row + column) == column and row_of(11 * row + column) == row
+  claim distance(11 * row + column, 11 * to_row + to_column)
+    == (to_column - column).abs() + (to_row - row).abs()
+}
+
 const column_letters = "abcdefghijk"
 
 pub fn column_letter(column: Int) -> Char { Char(column_letters[column]) }

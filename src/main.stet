@@ -19,6 +19,11 @@ fn main() -> u8 {
     }
   }
 
+  // A game exits with 1 if it's broken off by input that can't be read, and otherwise with 0.
+  claim after cli.read<Options>(_, _, _, _, _) returned _ {
+    session.play called and result == if io.Reader.read_line failed _ { 1 } else { 0 }
+  }
+
   options = cli.read<Options>("warmer") catch e { return cli.report(e) }
   number = options.pouch else (1 + Random.below(9999))
   session.play(number, options.x, options.o) catch e { return io.report(1, "warmer: {e}") }

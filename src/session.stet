@@ -37,6 +37,8 @@ pub fn play(pouch_number: Int, x: Seat, o: Seat) {
     }
   }
 
+  claim fails == (io.Reader.read_line failed _)
+
   Console.print(messages.welcome(pouch_number, x.name, o.name))
   var game = Game.new(Pouch.creased(pouch_number)), input = io.stdin()
   var rng = random.new(pouch_number)
@@ -134,6 +136,9 @@ fn think(game: Game, skill: Skill, edit rng: Rng) -> Move {
 
 // Asks until the player gives a legal move. Returns none if they quit, or the input ends.
 fn ask(game: Game, edit input: io.Reader) -> Move? {
+  claim if succeeds and result is some(move) { game.allows(move) }
+  claim fails == (io.Reader.read_line failed _)
+
   loop {
     Console.print(messages.prompt(game))
     line = try input.read_line()

@@ -24,6 +24,12 @@ expect_text ', tied '
 expect_text "That isn't a command."
 expect_text 'O wins by 69 cells.'
 
+# Input that can't be read isn't the end of the input.
+status=0
+"$PROGRAM" --pouch 7 < . > printed 2> out || status=$?
+[ "$status" = 1 ] || { echo "expected unreadable input to exit with 1, not $status"; exit 1; }
+expect_text 'warmer: "standard input"'
+
 # Each prompt is printed before the answer is read, even into a pipe.
 mkfifo answers
 "$PROGRAM" --pouch 7 < answers | {
