@@ -1,7 +1,7 @@
 // Draws the pouch as lines of text.
 import ./grid { Cell, cell_count, column_letter, height, width }
 import ./growth { Fate, Growth, ripple_tick }
-import ./pouch { Pouch, Spot }
+import ./pouch { Player, Pouch, Spot }
 
 const max_stages = 6
 
@@ -69,8 +69,20 @@ pub fn draw_stages(pouch: Pouch, click: Cell, growth: Growth) -> Text {
 // Each stage adds about as many cells. Evenly spaced ticks would spend half of the stages on the
 // last few corners.
 fn stage_ticks(growth: Growth) -> List<Int> {
+  claim 1 <= result.size <= 6
+  claim every i in 1..result.size { result[i - 1] < result[i] }
+
+  // By the last stage, the growth is over.
+  claim every cell: Cell {
+    if growth.tick(cell) is some(tick) { tick <= result[result.size - 1] }
+  }
+
   var arrivals = List<Int>()
   for cell in 0..cell_count {
+    invariant every done in 0..cell {
+      if growth.tick(done) is some(tick) { arrivals.has(tick) }
+    }
+
     if growth.tick(cell) is some(tick) { arrivals.push(tick) }
   }
 
@@ -78,7 +90,13 @@ fn stage_ticks(growth: Growth) -> List<Int> {
 
   arrivals.sort()
   var ticks = List<Int>()
-  for stage in 1..=max_stages {
+  for stage in 1..max_stages + 1 {
+    invariant every i in 1..ticks.size { ticks[i - 1] < ticks[i] }
+    invariant ticks.size < stage and (stage == 1 or ticks.size > 0)
+    invariant if stage > 1 {
+      ticks[ticks.size - 1] == arrivals[(arrivals.size * (stage - 1)).ceil_div(max_stages) - 1]
+    }
+
     ticks.push_unique(arrivals[(arrivals.size * stage).ceil_div(max_stages) - 1])
   }
 
@@ -86,6 +104,9 @@ fn stage_ticks(growth: Growth) -> List<Int> {
 }
 
 fn stage_lines(pouch: Pouch, click: Cell, growth: Growth, now: Int, is_last: Bool) -> List<Text> {
+  // The heading counts the cells that each player has won by then, and no tied ones.
+  claim result[0] == "  Tick {now}: X {won_by(growth, :x, now)}, O {won_by(growth, :o, now)}"
+
   fates = List.filled_by(cell_count, cell => fate_so_far(growth, cell, now))
   picture = grid_lines(click, cell => {
     if pouch.spots[cell] is not :liquid { return spot_symbol(pouch.spots[cell]) }
@@ -98,6 +119,18 @@ fn stage_lines(pouch: Pouch, click: Cell, growth: Growth, now: Int, is_last: Boo
   var lines: List<Text> = ["  Tick {now}: X {x}, O {o}"]
   lines.append(picture)
   lines
+}
+
+spec fn won_by(growth: Growth, player: Player, now: Int) -> Int {
+  range_list(0, cell_count).count(cell => {
+    growth.fate(cell) == :won(player) and growth.tick(cell) is some(tick) and tick <= now
+  })
+}
+
+// A stage that's late enough has the final score.
+pub proof fn last_stage_has_the_score(growth: Growth, player: Player, now: Int) {
+  require every cell: Cell { (growth.tick(cell) else now) <= now }
+  claim won_by(growth, player, now) == growth.count(:won(player))
 }
 
 fn fate_so_far(growth: Growth, cell: Cell, now: Int) -> Fate {
