@@ -17,3 +17,17 @@ test "a mistake is named" {
   expect parse_command("click") fails :click_usage
   expect parse_command("try") fails :try_usage
 }
+
+test "a short command means the same as its long one" {
+  (short, long) = each(
+    ("s c4", "seed c4"),
+    ("w c4", "wall c4"),
+    ("c c4", "click c4"),
+    ("t c4", "try c4"),
+    ("q", "quit"),
+    ("?", "help"),
+    ("", "show"),
+  )
+
+  expect parse_command(short) == parse_command(long)
+}

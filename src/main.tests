@@ -2,9 +2,13 @@
 import random
 import server/scenarios { run_command }
 import ./computer { Skill, choose_move }
-import ./game { Game }
+import ./command { move_text }
+import ./game { Game, Move }
+import ./grid { Cell }
+import ./growth { grow }
 import ./helpers { seed }
-import ./messages { announcement }
+import ./messages { announcement, hands, help, legend, prompt, score, verdict, wakings }
+import ./picture { draw_pouch, draw_stages }
 import ./pouch { Player, Pouch }
 
 fn with_game(scene: fn()) { scenarios.run(main, autostart: false, scene) }
@@ -60,6 +64,58 @@ test "a refused line costs no turn and no piece" with scenarios {
   })
 }
 
+// What two people type in pouch 7, and all that they should be shown after the welcome.
+type Script { game: Game = Game.new(Pouch.creased(7)), typed: List<Text> = [], shown: Text = "" }
+
+// Takes a turn. If the slip is a move that's refused, it's typed first.
+fn Script.take_turn(edit self, slip: Move, move: Move) {
+  click: Cell? = if @game.phase is :last_move(cell) { cell } else { none }
+  @shown.add("\n{draw_pouch(@game.pouch, click)}\n\n{hands(@game)}\n{prompt(@game)}\n")
+  if @game.refusal(slip) is some(refusal) {
+    @typed.push(move_text(slip))
+    @shown.add("{refusal.message}\n{prompt(@game)}\n")
+  }
+
+  @typed.push(move_text(move))
+  @shown.add("{announcement(@game.turn, move)}\n")
+  @game = @game.after(move)
+}
+
+type Turns = List<(Move, u16)> where it.size <= 14
+
+test "any game is shown turn by turn, and no refused move changes it" (
+  turns: Turns,
+  click: Cell,
+  last_slip: Move,
+  last_choice: u16,
+) with scenarios {
+  var script = Script {}
+  for (slip, choice) in turns {
+    moves = script.game.placements()
+    if not moves.is_empty() { script.take_turn(slip, moves[Int(choice) % moves.size]) }
+  }
+
+  // A corner is outside the pouch, so a click there is refused and made again at f4.
+  clicked: Cell = if script.game.allows(:click(click)) { click } else { 38 }
+  script.take_turn(:click(click), :click(clicked))
+  replies: List<Move> = [Move.pass] + script.game.placements()
+  script.take_turn(last_slip, replies[Int(last_choice) % replies.size])
+
+  pouch = script.game.pouch
+  growth = grow(pouch, clicked)
+  ending = [
+    "{wakings(pouch, clicked, :x)}\n{wakings(pouch, clicked, :o)}",
+    draw_stages(pouch, clicked, growth),
+    "{legend}\n{score(growth)}. {verdict(growth)}\n",
+  ]
+
+  with_game(() => {
+    output = two_people(script.typed.map(line => line[..]))
+    expect output.cut_text("Type help for the rules.\n").1
+      == "{script.shown}\n{ending.join("\n\n")}"
+  })
+}
+
 test "a player can compare clicks, and the reply that it names does what it says" with scenarios {
   with_game(() => {
     opening = ["seed f4", "seed k2", "seed c4", "seed k6"]
@@ -67,6 +123,53 @@ test "a player can compare clicks, and the reply that it names does what it says
     expect output.contains("X compares 73 clicks. The best are:\n")
     expect output.contains("  click a4 ends 23 ahead after O's best last move, seed h4\n")
     expect output.ends_with("X wins by 23 cells.\n")
+  })
+}
+
+test "O's clicks are compared from O's side" with scenarios {
+  with_game(() => {
+    opening = ["seed k2", "seed f4", "seed k6", "seed c4", "wall b1"]
+    output = two_people(opening + ["compare"])
+    expect output.contains("O compares 73 clicks. The best are:\n")
+    words = (output.cut_text("The best are:\n").1 else "").lines()[0].words().list()
+    [
+      "click",
+      cell,
+      "ends",
+      lead,
+      "ahead",
+      "after",
+      "X's",
+      "best",
+      "last",
+      "move,",
+      ..,
+    ] = words else { panic("O's best click is ahead") }
+
+    played = two_people(opening + ["click {cell}", words[10..].join(" ")])
+    expect played.ends_with("O wins by {lead} cells.\n")
+  })
+}
+
+test "help and show use no turn" with scenarios {
+  with_game(() => {
+    expect two_people([each("help", "?")])
+      .ends_with("{help()}\nX, your move?\nThe game was left unfinished.\n")
+    expect two_people([each("show", " ")]).count(draw_pouch(Pouch.creased(7), none)) == 2
+  })
+}
+
+test "pictures are in color on a terminal, unless NO_COLOR is set" with scenarios {
+  with_game(() => {
+    for (settings, has_color) in [("", true), ("NO_COLOR=1", false)] {
+      game = scenarios.start_command(
+        "{settings} --pouch 7",
+        piped_input: "click f4\n",
+        has_terminal: true,
+      )
+      expect game.wait_for_exit(10s) == 0
+      expect game.stdout().contains("36m") == has_color
+    }
   })
 }
 
