@@ -4,7 +4,7 @@ import server/scenarios { run_command }
 import ./computer { Skill, choose_move }
 import ./command { move_text }
 import ./game { Game, Move }
-import ./grid { Cell }
+import ./grid { Cell, cell_name }
 import ./growth { grow }
 import ./helpers { seed }
 import ./messages { announcement, hands, help, legend, prompt, score, verdict, wakings }
@@ -182,6 +182,16 @@ test "a player can try a click without making it" with scenarios {
   })
 }
 
+test "a click that's tried ends as it does when it's made and passed" (click: Cell) with scenarios {
+  if Pouch.creased(7).spots[click] is :outside { return }
+  with_game(() => {
+    name = cell_name(click)
+    output = two_people(["seed c4", "seed i3", "try {name}", "click {name}", "pass"])
+    tried = (output.cut_text("If nothing more were placed: ").1 else "").lines()[0]
+    expect (output.lines().last() else "").starts_with("{tried} ")
+  })
+}
+
 test "there are no clicks to compare after the click" with scenarios {
   with_game(() => {
     expect two_people(["click f4", "compare"]).contains("The warmer has been clicked already.\n")
@@ -211,7 +221,7 @@ test "the computer waits, and then punishes careless play with a click" with sce
 
 test "the computer answers a click with its last move" with scenarios {
   with_game(() => {
-    output = run_command("--pouch 7", input: "click f4\n").stdout
+    output = run_command("--pouch 7 -o {each(Skill.all).name}", input: "click f4\n").stdout
     expect output.contains("O plants a seed at ")
     expect output.ends_with("X 0, O 69, tied 0. O wins by 69 cells.\n")
   })
@@ -244,5 +254,22 @@ test "a person makes their own last move after the computer's click" with scenar
     expect output.starts_with("Who Clicks the Warmer, pouch 7: {skill} (X) against human (O)\n")
     expect output.contains("X clicks at ") and output.contains("O, your last move before the click")
     expect not output.contains("X, your") and not output.contains("O compares")
+  })
+}
+
+test "a game between computers is announced and scored as they chose it" with scenarios {
+  set_time_limit(120s)
+  var game = Game.new(Pouch.creased(7)), rng = random.new(7), announced = List<Text>()
+  while game.phase is not :over(_) {
+    move = choose_move(game, if game.turn == :x { :novice } else { :expert }, edit rng)
+    announced.push(announcement(game.turn, move))
+    game = game.after(move)
+  }
+
+  :over(click) = game.phase else panic("the game is over")
+  with_game(() => {
+    output = run_command("--pouch 7 -x novice -o expert").stdout
+    expect output.lines().filter(line => announced.has(line)).join("\n") == announced.join("\n")
+    expect output.contains(draw_stages(game.pouch, click, grow(game.pouch, click)))
   })
 }

@@ -101,3 +101,15 @@ test "each hand is shown as its own player's" {
   expect hands(lopsided_game(:x, 5)) == "X has 1 seed and 3 walls. O has 4 seeds and 1 wall."
   expect hands(lopsided_game(:o, 8)) == "X has 3 seeds and 0 walls. O has 0 seeds and 3 walls."
 }
+
+test "the help gives the real limits, and the legend the real symbols" {
+  expect help().starts_with("You each have 4 seeds and 3 walls.")
+  expect help().contains("a straight wall of 1 to 3 cells")
+  expect legend == "X O seeds   x o crystals   = tie   # wall   ~ ripple   ( ) click"
+}
+
+test "a refusal names what the player has run out of" {
+  game = lopsided_game(:x, 14)
+  expect game.refusal(seed("b6"))?.message == "You have no seeds left."
+  expect game.refusal(wall("b6", "b6"))?.message == "You have no walls left."
+}

@@ -100,6 +100,10 @@ fn pictured(stage: Stage, click: Cell, crystal: u8, seed: u8) -> Int {
 }
 
 fn check_stages(pouch: Pouch, click: Cell) {
+  // Before the growth, there are only the pieces.
+  unclicked = draw_pouch(pouch, none).lines().map(line => "{line}")
+  expect read_rows(unclicked[1..]) == (symbols_at(pouch, click, -1, is_over: true), none)
+
   growth = grow(pouch, click)
   shown = read_stages(draw_stages(pouch, click, growth))
   expect 1 <= shown.size <= 6

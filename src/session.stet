@@ -99,6 +99,7 @@ fn preview(pouch: Pouch, click: Cell) {
 // Chooses the computer's move, and says why it clicks or waits.
 fn think(game: Game, skill: Skill, edit rng: Rng) -> Move {
   require game.phase is not :over(_)
+  claim choose_move(game, skill, _) returned result
 
   // It says that it has to click just when it can't place anything.
   claim Console.print.calls.map(call => call.args.t)
