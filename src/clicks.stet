@@ -90,6 +90,7 @@ pub fn compare_clicks(game: Game) -> List<Outlook> {
 
   var outlooks = List<Outlook>()
   for click in 0..cell_count {
+    // No lead is as low as the floor, so `outlook` never stops early here.
     invariant every rated in outlooks { is_accurate(game, rated) }
     invariant every cell: Cell {
       outlooks.count(rated => rated.click == cell)

@@ -85,6 +85,7 @@ fn arrivals(pouch: Pouch, click: Cell, player: Player) -> Arrivals {
 
     spec total = ticks.sum()
     for cell in reverse 0..cell_count {
+      // A sweep only hastens a crystal by a step that it could really take.
       invariant is_earned(pouch, click, player, ticks) and is_awake(pouch, click, player, ticks)
       invariant ticks.sum() <= total
 

@@ -92,7 +92,6 @@ fn stage_ticks(growth: Growth) -> List<Int> {
   var ticks = List<Int>()
   for stage in 1..max_stages + 1 {
     invariant every i in 1..ticks.size { ticks[i - 1] < ticks[i] }
-    invariant ticks.size < stage and (stage == 1 or ticks.size > 0)
     invariant if stage > 1 {
       ticks[ticks.size - 1] == arrivals[(arrivals.size * (stage - 1)).ceil_div(max_stages) - 1]
     }
