@@ -31,7 +31,10 @@ The spec is a short brief. These are the readings that I chose, and the owner ma
 - For the computer, a sure draw isn't "ahead", so it waits.
 - The novice and the expert click by the same rule, and both make the best last move. They differ
   only in where they place pieces before the click.
-- On each turn before the click, the computer says how its best click would end.
-- The growth is printed in at most six stages, which each add about as many cells.
+- On each turn before the click, the computer says how its best click would end. It says that it
+  has to click only when it can't place anything.
+- The prompt for the last move offers a seed if that player has one in hand, even with no room left.
+- The growth is printed in at most six stages, which each add about as many cells. A stage's
+  heading counts a seed's cell only once the seed has woken, and never counts a tied cell.
 - `quit`, or the end of the input, leaves the game unfinished and exits with 0. Input that can't be
   read exits with 1, and a wrong option with 2.

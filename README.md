@@ -59,18 +59,48 @@ For every pouch and every click:
 - The score counts the cells that each player won.
 
 For every game:
+- A move is allowed exactly when the rules under Playing allow it. Each player starts with 4 seeds
+  and 3 walls, and a placement costs its own player that one piece, if they have it.
 - A click is followed by exactly one move of the other player's, which can be a wall in any free
-  cell. Nothing else finishes a game, and no game can go on forever.
+  cell. Nothing else finishes a game, and no game has endless moves.
 - A move places its own piece and nothing else, and never moves or covers another.
-- The computer's moves are legal. While it could place a piece instead, it clicks only if it wins
-  after every legal last move, and it never misses such a click.
+- The board is a grid of 11 by 7, and steps are counted along its rows and columns.
+
+For the computer, and the list of clicks:
+- Its moves are legal. While it could place a piece instead, it clicks only if it wins after every
+  legal last move, and it never misses such a click.
+- No click is sure of more than the one that it makes, even when it's forced. No last move ends
+  better than the one that it makes.
+- The list behind `compare` has each legal click once, best first. Each has the lead that it's sure
+  of, and a legal last move that holds it to just that. The words for them are only tested.
+- It says that it has to click exactly when it can't place anything before the click. It says that
+  it waits exactly when it places a piece before the click, and then its best click isn't ahead.
+  That proves which message is printed. Its wording is only tested.
+
+For the program around the game:
+- A person is only asked on a human seat's turn, and the computer only chooses on its own seat's
+  turn, with that seat's skill. That includes the last move. The seats and the pouch are those of
+  the options, whose parsing is only tested.
+- The growth has one to six stages, in order, and no cell is reached after the last. A stage's
+  heading counts the cells that each player has won by its tick, so the last has the final score.
+  Drawing the cells, and laying the stages out, is only tested.
+- A game exits with 1 if its input can't be read, and otherwise with 0.
+
+A proof about a result covers the calls that return. The program as a whole isn't proved free of
+panics, which include output that can't be written.
+
+## What's checked as it runs
+- Each move is checked again as it's made, so an illegal one would stop the program.
 
 ## What's only tested
-- The board's geometry, which the proofs take as given: the cells' names, the count of steps between
-  two cells, and which cells a wall covers. Growth is also compared with a tick-by-tick model.
-- The limits on where a piece may go and on how many there are, and that a refused move costs
-  nothing.
-- Reading commands, the loop that asks each player in turn, and all that's printed, including the
-  stages and the list of clicks.
+- The cells' names, reading commands and options, and placing the creases.
+- That the turn loop makes and announces the move that was chosen, and that a refused move costs
+  nothing. Generated games with refused moves in them are compared with their whole transcripts.
+- The wording of what's printed, including the prompts, which reason a refusal gives, and `try`.
+  Every possible lead is read back from the words for it.
+- The pictures and their colors. Stages are read back from the text, and compared with the growth,
+  their headings and the score, on generated games and on a long maze of ties.
 - How well the computer places its pieces: the novice beats random play, and the expert beats the
   novice, in a few fixed games.
+
+Growth is also compared with a tick-by-tick model.
