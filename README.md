@@ -83,7 +83,7 @@ For the program around the game:
   the options, whose parsing is only tested.
 - The growth has one to six stages, in order, and no cell is reached after the last. A stage's
   heading counts the cells that each player has won by its tick, so the last has the final score.
-  Drawing the cells, and laying the stages out, is only tested.
+  Putting those headings and their pictures together on the page is only tested.
 - A game exits with 1 if its input can't be read, and otherwise with 0.
 
 A proof about a result covers the calls that return. The program as a whole isn't proved free of

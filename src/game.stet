@@ -80,7 +80,11 @@ pub fn Game.refusal(self, move: Move) -> Refusal? {
   }
 }
 
-pub fn Game.allows(self, move: Move) -> Bool { @refusal(move) is none }
+pub fn Game.allows(self, move: Move) -> Bool {
+  claim result == is_legal(self, move)
+
+  @refusal(move) is none
+}
 
 fn cell_refusal(pouch: Pouch, cell: Cell) -> Refusal? {
   match pouch.spots[cell] {
