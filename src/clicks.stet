@@ -100,5 +100,16 @@ pub fn compare_clicks(game: Game) -> List<Outlook> {
     if game.allows(:click(click)) { outlooks.push(outlook(game, click, below_every_lead)) }
   }
 
-  outlooks.sorted_by(each => -each.lead)
+  ranked = outlooks.sorted_by(each => -each.lead)
+
+  // The sort loses no click.
+  prove every click: Cell {
+    if game.allows(:click(click)) {
+      any rated in ranked { rated.click == click }
+    }
+  }
+
+  // The sort puts the largest lead first.
+  prove every rated in ranked { rated.lead <= ranked[0].lead }
+  ranked
 }
