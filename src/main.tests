@@ -35,7 +35,7 @@ test "a wrong option exits with 2" with scenarios {
   })
 }
 
-// Plays in pouch 7, which has creases at b3, j5, i6 and j7.
+// Plays in pouch 7, which has creases at b3, j5, i6 and i7.
 fn two_people(lines: [Str]) -> Text {
   run = run_command("--pouch 7 -o human", input: lines.join("\n"))
   expect run.exit_code == 0 and run.stderr == ""
@@ -61,6 +61,19 @@ test "a refused line costs no turn and no piece" with scenarios {
     expect output.contains("That isn't a command. Type help to see them.\nX, your move?\n")
     expect output.contains("Only the last move can be passed.\nX, your move?\n")
     expect output.contains("X has 3 seeds and 3 walls. O has 4 seeds and 3 walls.\nO, your move?\n")
+  })
+}
+
+test "the last move isn't offered a seed that there's no room for" with scenarios {
+  with_game(() => {
+    seeds = ["seed a3", "seed d3", "seed d6", "seed g3", "seed g6", "seed j3", "seed j6"]
+    walls = ["wall a5 a6", "wall b1 d1", "wall b5 b7", "wall e1 g1", "wall h1 j1"]
+    output = two_people(seeds[..] + walls + ["click f4"])
+    expect output.lines().last_items(3) == [
+      "X has 0 seeds and 1 wall. O has 1 seed and 0 walls.",
+      "O, your last move before the click at f4: wall or pass?",
+      "The game was left unfinished.",
+    ]
   })
 }
 
