@@ -85,6 +85,27 @@ test "the last move is offered a seed just when its own player has one" {
   expect prompt(game) == "{game.turn.letter}, your last move before the click at f4: {choices}?"
 }
 
+// The pouch is small, so that a player runs out of room as well as out of pieces.
+test "a prompt offers just the kinds of move that can be made" (size: u8, choices: [u16; 14]) {
+  var game = Game.new(pouch_of(List.filled(1 + Int(size) % 7, "....."[..])))
+  for choice in choices {
+    moves = game.placements()
+    expect prompt(game).contains("can't place") == moves.is_empty()
+
+    // A real pouch always has room for a last wall, since it has more cells than the pieces cover.
+    if not game.pouch.spots.has(:liquid) { return }
+
+    clicked = game.after(click("a1"))
+    offer = prompt(clicked)
+    expect offer.contains("seed") == clicked.placements().any(move => move is :seed(_))
+    expect offer.contains("wall") == clicked.placements().any(move => move is :wall(_))
+    expect offer.contains("pass") == clicked.allows(:pass)
+
+    if moves.is_empty() { return }
+    game = game.after(moves[Int(choice) % moves.size])
+  }
+}
+
 test "a player is told to click only when they can't place anything" {
   move_count = each(0..14)
   expect prompt(lopsided_game(each(Player.all), move_count))
