@@ -33,7 +33,7 @@ The spec is a short brief. These are the readings that I chose, and the owner ma
   only in where they place pieces before the click.
 - On each turn before the click, the computer says how its best click would end. It says that it
   has to click only when it can't place anything.
-- The prompt for the last move offers a seed if that player has one in hand, even with no room left.
+- The prompt for the last move offers a seed only if that player has one, and room to plant it.
 - The growth is printed in at most six stages, which each add about as many cells. A stage's
   heading counts a seed's cell only once the seed has woken, and never counts a tied cell.
 - `quit`, or the end of the input, leaves the game unfinished and exits with 0. Input that can't be

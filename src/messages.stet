@@ -54,12 +54,13 @@ pub fn hands(game: Game) -> Text {
 
 pub fn prompt(game: Game) -> Text {
   player = game.turn.letter
+  placements = game.placements()
   if game.phase is :last_move(click) {
-    choices = if game.hand(game.turn).seeds > 0 { "seed, wall" } else { "wall" }
+    choices = if placements.any(move => move is :seed(_)) { "seed, wall" } else { "wall" }
     return "{player}, your last move before the click at {cell_name(click)}: {choices} or pass?"
   }
 
-  if game.placements().is_empty() { return "{player}, you can't place anything, so click where?" }
+  if placements.is_empty() { return "{player}, you can't place anything, so click where?" }
   "{player}, your move?"
 }
 

@@ -78,7 +78,7 @@ test "a player's seeds are listed in the order that they wake" {
   expect wakings(pouch, at("g1"), :o) == "O has no seeds to wake."
 }
 
-test "the last move is offered a seed just when its own player has one" {
+test "with room to spare, the last move is offered a seed just when its own player has one" {
   game = lopsided_game(each(Player.all), each(0..=14)).after(click("f4"))
   planted = game.pouch.spots.count(spot => spot == :seed(game.turn))
   choices = if planted < 4 { "seed, wall or pass" } else { "wall or pass" }
