@@ -2,6 +2,8 @@
 // that of the player whose turn it is.
 import ./game { Game, Move }
 import ./grid { Cell, cell_count }
+import ./growth { grow }
+import ./pouch { Player, other }
 
 // No lead can be this low.
 pub const below_every_lead = -cell_count - 1
@@ -14,6 +16,17 @@ pub fn lead_after(game: Game, click: Cell, reply: Move) -> Int {
   claim terminates
 
   game.after(:click(click)).after(reply).final_lead(game.turn)
+}
+
+// The claims about clicks and last moves are all stated in leads, so those are tied down here to
+// the cells that each player wins.
+pub proof fn leads_count_cells(game: Game, click: Cell, reply: Move, player: Player) {
+  require game.allows(:click(click)), game.after(:click(click)).allows(reply)
+
+  ended = game.after(:click(click)).after(reply)
+  growth = grow(ended.pouch, click)
+  claim ended.final_lead(player) == growth.count(:won(player)) - growth.count(:won(other(player)))
+  claim lead_after(game, click, reply) == ended.final_lead(game.turn)
 }
 
 // Says whether the click is legal, and leads by at least this much after every legal last move.

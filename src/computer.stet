@@ -1,7 +1,7 @@
 // Chooses the computer's moves.
 import random { Rng }
 import ./clicks { below_every_lead, best_click, is_sure_of }
-import ./game { Game, Move, is_placement }
+import ./game { Game, Move, can_place, is_placement }
 import ./grid { Cell }
 import ./growth { grow }
 
@@ -21,6 +21,16 @@ pub fn choose_move(game: Game, skill: Skill, edit rng: Rng) -> Move {
   claim if result is :click(cell) {
     every instead: Move {
       if is_placement(instead) and game.allows(instead) { is_sure_of(game, cell, 1) }
+    }
+  }
+
+  // So an early click never costs it the game, or even ends in a draw.
+  claim if result is :click(cell) and can_place(game) {
+    every reply: Move {
+      if game.after(result).allows(reply) {
+        growth = grow(game.after(result).after(reply).pouch, cell)
+        growth.count(:won(game.turn)) > growth.count(:won(game.after(result).turn))
+      }
     }
   }
 
