@@ -21,6 +21,14 @@ test "a pouch's number decides its creases" with scenarios {
   })
 }
 
+test "a game starts in the pouch whose number it was given" (number: Int) with scenarios {
+  with_game(() => {
+    output = run_command("--pouch {number}").stdout
+    expect output.starts_with("Who Clicks the Warmer, pouch {number}: ")
+    expect output.contains("\n{draw_pouch(Pouch.creased(number), none)}\n")
+  })
+}
+
 test "the number of a random pouch brings it back" with scenarios {
   with_game(() => {
     output = run_command("").stdout

@@ -37,6 +37,9 @@ pub fn play(pouch_number: Int, x: Seat, o: Seat) {
     }
   }
 
+  // The game starts in the pouch that has this number.
+  claim before Game.new(pouch) { Pouch.creased(pouch_number) returned pouch }
+
   claim fails == (io.Reader.read_line failed _)
 
   Console.print(messages.welcome(pouch_number, x.name, o.name))
