@@ -11,7 +11,11 @@ The spec is a short brief. These are the readings that I chose, and the owner ma
   so a click always has its price.
 - **Is it a tie when two crystals of one player arrive together?** No, the cell is that player's.
 - **Does a tied cell stop growth?** No. Both crystals go on through it, so the cells behind it are
-  tied too, unless another crystal gets there sooner.
+  tied too, unless another crystal gets there sooner. Stopping them there would change the winner of
+  about one game in twelve between novices, scored from the same moves.
+- **Should a stage show which seeds are still asleep?** It doesn't. A sleeping seed is drawn like a
+  woken one, but the heading leaves it out, so "O 2" can stand above four O's. The heading could
+  count every seed from the start, or a sleeping seed could have its own symbol.
 
 ## Rules that must always hold
 1. Each cell goes to the crystal that reaches it first, and an exact tie stays neutral.
@@ -34,7 +38,8 @@ The spec is a short brief. These are the readings that I chose, and the owner ma
 - On each turn before the click, the computer says how its best click would end. It says that it
   has to click only when it can't place anything.
 - The prompt for the last move offers a seed only if that player has one, and room to plant it.
-- The growth is printed in at most six stages, which each add about as many cells. A stage's
+- The growth is printed in at most six stages, at the ticks when each sixth of its cells has been
+  reached. A tick is never split, so one stage may add far fewer cells than another. A stage's
   heading counts a seed's cell only once the seed has woken, and never counts a tied cell.
 - `quit`, or the end of the input, leaves the game unfinished and exits with 0. Input that can't be
-  read exits with 1, and a wrong option with 2.
+  read exits with 1, a wrong option with 2, and output that's lost to a full disk with 101.

@@ -56,7 +56,7 @@ For every pouch and every click:
 - Crystals never cross a wall: a player gets nothing in a walled-off region that has no seed of
   theirs.
 - A seed wakes just when the ripple reaches it, and always keeps its own cell.
-- The score counts the cells that each player won.
+- The score counts the cells that each player won. Printing it, and the winner, is only tested.
 
 For every game:
 - A move is allowed exactly when the rules under Playing allow it. Each player starts with 4 seeds
@@ -67,6 +67,7 @@ For every game:
 - The board is a grid of 11 by 7, and steps are counted along its rows and columns.
 
 For the computer, and the list of clicks:
+- A lead is the cells that a player wins after the click and the last move, less the other player's.
 - Its moves are legal. While it could place a piece instead, it clicks only if it wins after every
   legal last move, and it never misses such a click.
 - No click is sure of more than the one that it makes, even when it's forced. No last move ends
@@ -94,10 +95,12 @@ panics, which include output that can't be written.
 
 ## What's only tested
 - The cells' names, reading commands and options, and placing the creases.
-- That the turn loop makes and announces the move that was chosen, and that a refused move costs
-  nothing. Generated games with refused moves in them are compared with their whole transcripts.
+- That the turn loop makes and announces the move that was chosen, that a refused move costs
+  nothing, and that the growth shown is that of the game's own pouch and click. Generated games with
+  refused moves in them are compared with their whole transcripts.
 - The wording of what's printed, including the prompts, which reason a refusal gives, and `try`.
-  Every possible lead is read back from the words for it.
+  Every possible lead is read back from the words for it, and the moves that a prompt offers are
+  compared with the legal ones.
 - The pictures and their colors. Stages are read back from the text, and compared with the growth,
   their headings and the score, on generated games and on a long maze of ties.
 - How well the computer places its pieces: the novice beats random play, and the expert beats the
