@@ -80,6 +80,7 @@ fn arrivals(pouch: Pouch, click: Cell, player: Player) -> Arrivals {
   // A sweep carries growth far in its own direction, but only a step against it, so we sweep both
   // ways.
   loop {
+    // No tick is ever too soon, so the ticks are exact once no sweep can hasten one.
     invariant is_earned(pouch, click, player, ticks) and is_awake(pouch, click, player, ticks)
     decreases ticks.sum()
 
