@@ -1,32 +1,33 @@
 # Notes
 
 ## Open questions
-The spec is a short brief. These are the readings that I chose, and the owner may want others.
-
-- **Do walls stop the disturbance too?** No, only crystals. When they stopped it, the last move
-  often just walled the click in, and about a third of trial games were drawn.
-- **What is an "early" click?** One made while the player could still place a piece. A player who
-  can't has to click, so the computer then takes its best click, even a losing one.
-- **What if the other player has no piece left for the last move?** That move may always be a wall,
-  so a click always has its price.
-- **Is it a tie when two crystals of one player arrive together?** No, the cell is that player's.
-- **Does a tied cell stop growth?** No. Both crystals go on through it, so the cells behind it are
-  tied too, unless another crystal gets there sooner. Stopping them there would change the winner of
-  about one game in twelve between novices, scored from the same moves.
-- **Should a stage show which seeds are still asleep?** It doesn't. A sleeping seed is drawn like a
-  woken one, but the heading leaves it out, so "O 2" can stand above four O's. The heading could
-  count every seed from the start, or a sleeping seed could have its own symbol.
+None.
 
 ## Rules that must always hold
 1. Each cell goes to the crystal that reaches it first, and an exact tie stays neutral.
 2. Crystals never cross a wall.
 3. No seed grows before the disturbance reaches it, and nobody loses the cell that their seed is in.
 4. After a click, the other player gets exactly one last move.
-5. The computer clicks early only if it stays ahead after every possible last move.
-6. Nothing that has been placed is ever moved or covered, and a refused move costs nothing.
-7. Every game ends.
+5. The computer chooses an early click only if it stays ahead after every possible last move. A
+   loaded move only has to be legal, even in a computer's seat.
+6. Nothing that has been placed is ever moved or covered, and only `undo` lifts it. A refused move
+   costs nothing.
+7. Every game ends, unless its moves keep being taken back.
+8. After any undoing, saving and loading, the game is exactly the one that its standing moves give
+   from the start: pouch, hands, turn and click. Nobody gains or loses a piece.
+9. With the same pouch, seats and standing moves, the computer makes the same move, however the game
+   got there.
+10. Saving never harms a file that isn't a saved game, and a failed save never harms an earlier one.
 
 ## Other rules
+- The ripple passes walls, which stop only crystals.
+- A click is early if its player could still place a piece. A forced click isn't, so a computer that
+  can't place anything takes its best click, even a losing one.
+- The last move may always be a wall, even from an empty hand.
+- Two crystals of one player don't tie: the cell is that player's.
+- Growth goes on through a tied cell, so the cells behind it are tied too, unless another crystal
+  gets there sooner.
+- A sleeping seed is drawn like a woken one, but a stage's heading doesn't count it.
 - Commands ignore case and extra spaces, and a wall's ends may come in either order. `s`, `w`, `c`,
   `t`, `q` and `?` are short for seed, wall, click, try, quit and help. A blank line is `show`.
 - A line that's refused says why, and the same player is asked again.
@@ -40,6 +41,17 @@ The spec is a short brief. These are the readings that I chose, and the owner ma
 - The prompt for the last move offers a seed only if that player has one, and room to plant it.
 - The growth is printed in at most six stages, at the ticks when each sixth of its cells has been
   reached. A tick is never split, so one stage may add far fewer cells than another. A stage's
-  heading counts a seed's cell only once the seed has woken, and never counts a tied cell.
-- `quit`, or the end of the input, leaves the game unfinished and exits with 0. Input that can't be
-  read exits with 1, a wrong option with 2, and output that's lost to a full disk with 101.
+  heading never counts a tied cell.
+- `quit`, or the end of the input, exits with 0, and before the score calls the game unfinished.
+  Input that can't be read, or a file that can't be loaded, exits with 1, a wrong option with 2, and
+  output that's lost to a full disk with 101.
+- After the score, a mistyped line such as `seed z9` gets its usual message, not "The game is over."
+- `moves` notes a missed click for either kind of seat. A sure draw isn't a missed win.
+- A saved game's name is any path, taken as typed: `~` and quotes mean nothing special, and no folder
+  is made. An empty file, a folder, a pipe or a device isn't a saved game, so `save` refuses it.
+- `save` writes the seats now in play, and the computer's choices go by them too.
+- If the disk fails just as a save ends, `save` may report a failure though the new game has already
+  replaced the earlier one. The file is always one of the two, whole.
+- `--load` ignores case, extra spaces and blank lines in the first three lines too, but `save` only
+  replaces a file that begins with exactly "warmer pouch ". Blank lines count in a line's number. A
+  file that ends before naming both seats has no bad line to name.
