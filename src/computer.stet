@@ -58,8 +58,7 @@ pub fn choose_move(game: Game, skill: Skill, edit rng: Rng) -> Move {
   if game.phase is :last_move(_) { return best_last_move(game) }
   if best_click(game, click_floor(game)) is some(best) { return :click(best.click) }
 
-  var moves = game.placements()
-  rng.shuffle(edit moves)  // This also decides between moves that are equally good.
+  moves = shuffled_placements(game, edit rng)  // The order decides between equally good moves.
   choice = match skill {
     :novice => first_of_each_kind(moves, novice_looks).max_by(move => prospects(game, move))
     :expert => {
@@ -69,6 +68,14 @@ pub fn choose_move(game: Game, skill: Skill, edit rng: Rng) -> Move {
   }
 
   choice else panic("a player who can't place anything has clicked")
+}
+
+// This has to be the computer's only use of random numbers, since `History.computer_rng` repeats
+// it.
+pub fn shuffled_placements(game: Game, edit rng: Rng) -> List<Move> {
+  var moves = game.placements()
+  rng.shuffle(edit moves)
+  moves
 }
 
 // Returns the lead that a click has to beat. A player who can still place a piece wants to stay

@@ -1,6 +1,8 @@
 import cli
 import io
-import ./session { Seat }
+import ./history { History }
+import ./seats { Seat, Seats }
+import ./session
 
 // Who Clicks the Warmer: a territory game inside a hand warmer.
 data Options {
@@ -13,9 +15,11 @@ Options is cli.Cli { x as "-x", o as "-o", pouch as "--pouch NUMBER" }
 
 fn main() -> u8 {
   // The game gets the seats and the pouch that were asked for.
-  claim before session.play(number, x, o) {
+  claim before session.play(history, seats) {
     any cli.read<Options>(_, _, _, _, _) returned given {
-      x == given.x and o == given.o and (given.pouch is none or given.pouch == number)
+      seats.x == given.x
+        and seats.o == given.o
+        and (given.pouch is none or given.pouch == history.pouch_number)
     }
   }
 
@@ -26,7 +30,8 @@ fn main() -> u8 {
 
   options = cli.read<Options>("warmer") catch e { return cli.report(e) }
   number = options.pouch else (1 + Random.below(9999))
-  session.play(number, options.x, options.o) catch e { return io.report(1, "warmer: {e}") }
+  seats = Seats { x: options.x, o: options.o }
+  session.play(History.new(number), seats) catch e { return io.report(1, "warmer: {e}") }
 
   0
 }

@@ -8,52 +8,45 @@ import ./computer { Skill, choose_move }
 import ./game { Game, Move, Refusal, can_place }
 import ./grid { Cell }
 import ./growth { grow }
+import ./history { History }
 import ./messages
 import ./paint { paint }
 import ./picture
 import ./pouch { Player, Pouch }
-
-pub table Seat | skill: Skill? {
-  human        | none
-  novice       | :novice
-  expert       | :expert
-}
+import ./seats { Seat, Seats }
 
 // Says whether the player whose turn it is has this seat.
-spec fn is_turn_of(game: Game, seat: Seat, x: Seat, o: Seat) -> Bool {
+spec fn is_turn_of(game: Game, seat: Seat, seats: Seats) -> Bool {
   match game.turn {
-    :x => seat == x
-    :o => seat == o
+    :x => seat == seats.x
+    :o => seat == seats.o
   }
 }
 
-pub fn play(pouch_number: Int, x: Seat, o: Seat) {
+pub fn play(take history: History, seats: Seats) {
   // Each seat plays as it's named, and makes only its own player's moves, the last move included.
-  claim before ask(game, _) { is_turn_of(game, :human, x, o) }
+  claim before ask(game, _) { is_turn_of(game, :human, seats) }
   claim before choose_move(game, skill, _) {
     match skill {
-      :novice => is_turn_of(game, :novice, x, o)
-      :expert => is_turn_of(game, :expert, x, o)
+      :novice => is_turn_of(game, :novice, seats)
+      :expert => is_turn_of(game, :expert, seats)
     }
   }
 
-  // The game starts in the pouch that has this number.
-  claim before Game.new(pouch) { Pouch.creased(pouch_number) returned pouch }
-
   claim fails == (io.Reader.read_line failed _)
 
-  Console.print(messages.welcome(pouch_number, x.name, o.name))
-  var game = Game.new(Pouch.creased(pouch_number)), input = io.stdin()
-  var rng = random.new(pouch_number)
+  Console.print(messages.welcome(history.pouch_number, seats.x.name, seats.o.name))
+  var input = io.stdin()
   loop {
+    game = history.game
     if game.phase is :over(click) {
       show_growth(game.pouch, click)
       return
     }
 
     show(game)
-    seat = if game.turn == :x { x } else { o }
-    choice = if seat.skill is some(skill) {
+    choice = if seats.seat_of(game.turn).skill is some(skill) {
+      var rng = history.computer_rng(seats)
       think(game, skill, edit rng)
     } else {
       ask(game, edit input)
@@ -65,7 +58,7 @@ pub fn play(pouch_number: Int, x: Seat, o: Seat) {
     }
 
     Console.print(messages.announcement(game.turn, move))
-    game = game.after(move)
+    history.play(move)
   }
 }
 
