@@ -38,6 +38,7 @@ X goes first. Each player has 4 seeds and 3 walls, and types one line a turn.
 | `pass` | decline your last move |
 | `try f4` | see what a click there would grow, without using your turn |
 | `compare` | list your best clicks, and the last move that hurts each most |
+| `undo` | take back a person's latest move, and any computer move after it, as often as you like |
 | `show`, `help`, `quit` | draw the pouch again, read the rules, or leave |
 
 After a click, the other player's last move is a seed if they have one, a wall even if they have
@@ -48,6 +49,8 @@ exact tie (`=`) to nobody. Whoever has more cells wins.
 
 So a click beside your own seeds gives them a head start, and a seed kept in hand makes the other
 player's click costly.
+
+The computer always answers the same moves in the same way, so `undo` never gets a luckier reply.
 
 ## What's proved
 For every pouch and every click:

@@ -28,6 +28,20 @@ pub fn History.play(edit self, move: Move) {
   @game = @game.after(move)
 }
 
+pub fn History.can_undo(self, seats: Seats) -> Bool { @latest_human_turn(seats) is not none }
+
+fn History.latest_human_turn(self, seats: Seats) -> Int? {
+  @turns.find_last_where(turn => seats.is_human(turn.game.turn))
+}
+
+// Takes back the latest move of a human seat, and any computer move after it. Returns those turns,
+// in the order that they were played.
+pub fn History.undo(edit self, seats: Seats) -> List<Turn> {
+  at = @latest_human_turn(seats) else return []
+  @game = @turns[at].game
+  @turns.split_off(at)
+}
+
 // Returns the random numbers for the computer's next move. The computer seats share one stream,
 // and draw on it for each piece that they place before the click. It's worked out afresh from the
 // standing moves, so that how the game got here can't change the computer's luck.

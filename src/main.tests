@@ -43,12 +43,15 @@ test "a wrong option exits with 2" with scenarios {
   })
 }
 
-// Plays in pouch 7, which has creases at b3, j5, i6 and i7.
-fn two_people(lines: [Str]) -> Text {
-  run = run_command("--pouch 7 -o human", input: lines.join("\n"))
+// Types the lines into a game that has to end well, and returns what it prints.
+fn output_of(options: Str, lines: [Str]) -> Text {
+  run = run_command(options, input: lines.join("\n"))
   expect run.exit_code == 0 and run.stderr == ""
   run.stdout
 }
+
+// Plays in pouch 7, which has creases at b3, j5, i6 and i7.
+fn two_people(lines: [Str]) -> Text { output_of("--pouch 7 -o human", lines) }
 
 test "two people play a whole game" with scenarios {
   with_game(() => {
@@ -292,5 +295,45 @@ test "a game between computers is announced and scored as they chose it" with sc
     output = run_command("--pouch 7 -x novice -o expert").stdout
     expect output.lines().filter(line => announced.has(line)).join("\n") == announced.join("\n")
     expect output.contains(draw_stages(game.pouch, click, grow(game.pouch, click)))
+  })
+}
+
+// Returns what's printed after the marker first appears.
+fn after(output: Str, marker: Str) -> Text {
+  output.cut_text(marker).1 else panic("{marker} wasn't printed in:\n{output}")
+}
+
+fn after_welcome(output: Str) -> Text { after(output, "Type help for the rules.\n") }
+
+test "undo takes back the computer's answer too, and the game goes on as a fresh one"
+    with scenarios {
+  with_game(() => {
+    moves = ["seed c4", "seed h4", "click c4"]
+    output = output_of("--pouch 7", ["seed f4", "undo"] + moves)
+    expect output.contains("O plants a seed at d3.\n")
+
+    rest = after(output, "X, your move?\nO takes back seed d3.\nX takes back seed f4.\n")
+    expect rest == after_welcome(output_of("--pouch 7", moves))
+    expect rest.lines().filter(line => line.starts_with("O p"))
+      == ["O plants a seed at e4.", "O plants a seed at k6.", "O pinches a wall from h3 to j3."]
+    expect rest.contains("X 35, O 31, tied 0. X wins by 4 cells.\n")
+  })
+}
+
+test "undo leaves the computer's opening move" with scenarios {
+  with_game(() => {
+    output = output_of("--pouch 7 -x novice -o human", ["undo"])
+    expect output.contains("X plants a seed at c2.\n")
+    expect after(output, "O, your move?\n")
+      == "There's no move to take back.\nO, your move?\nThe game was left unfinished.\n"
+  })
+}
+
+test "two people take back one move at a time, as far as the start" with scenarios {
+  with_game(() => {
+    output = two_people(["seed c4", "w e6 e4", "click c4", "undo", " UNDO ", "undo", "undo"])
+    expect output.lines().filter(line => line.contains("takes back"))
+      == ["X takes back click c4.", "O takes back wall e4 e6.", "X takes back seed c4."]
+    expect after(output, "X takes back seed c4.\n") == after_welcome(two_people(["undo"]))
   })
 }

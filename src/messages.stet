@@ -9,6 +9,7 @@ import ./pouch { Player, Pouch, other }
 const clicks_shown = 3
 
 pub const legend = "X O seeds   x o crystals   = tie   # wall   ~ ripple   ( ) click"
+pub const nothing_to_undo = "There's no move to take back."
 
 pub fn welcome(pouch_number: Int, x: Str, o: Str) -> Text {
   """
@@ -37,6 +38,7 @@ pub fn help() -> Text {
     These don't use your turn:
       try f4        see what a click there would grow, if nothing more were placed
       compare       list your best clicks, and the last move that hurts each most
+      undo          take back a person's latest move, and any computer's after it
       show          draw the pouch again
       quit          leave the game
     """
@@ -74,6 +76,10 @@ pub fn announcement(player: Player, move: Move) -> Text {
   }
 
   "{player.letter} {action}"
+}
+
+pub fn taking_back(player: Player, move: Move) -> Text {
+  "{player.letter} takes back {move_text(move)}."
 }
 
 fn standing(lead: Int) -> Text {

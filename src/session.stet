@@ -15,6 +15,8 @@ import ./picture
 import ./pouch { Player, Pouch }
 import ./seats { Seat, Seats }
 
+type Choice = play(Move) | undo | quit
+
 // Says whether the player whose turn it is has this seat.
 spec fn is_turn_of(game: Game, seat: Seat, seats: Seats) -> Bool {
   match game.turn {
@@ -25,7 +27,7 @@ spec fn is_turn_of(game: Game, seat: Seat, seats: Seats) -> Bool {
 
 pub fn play(take history: History, seats: Seats) {
   // Each seat plays as it's named, and makes only its own player's moves, the last move included.
-  claim before ask(game, _) { is_turn_of(game, :human, seats) }
+  claim before ask(asked, _, _) { is_turn_of(asked.game, :human, seats) }
   claim before choose_move(game, skill, _) {
     match skill {
       :novice => is_turn_of(game, :novice, seats)
@@ -45,20 +47,26 @@ pub fn play(take history: History, seats: Seats) {
     }
 
     show(game)
-    choice = if seats.seat_of(game.turn).skill is some(skill) {
+    choice: Choice = if seats.seat_of(game.turn).skill is some(skill) {
       var rng = history.computer_rng(seats)
-      think(game, skill, edit rng)
+      :play(think(game, skill, edit rng))
     } else {
-      ask(game, edit input)
+      ask(history, seats, edit input)
     }
 
-    move = choice else {
-      Console.print("The game was left unfinished.")
-      return
+    match choice {
+      :play(move) => {
+        Console.print(messages.announcement(game.turn, move))
+        history.play(move)
+      }
+      :undo => for turn in reverse history.undo(seats) {
+        Console.print(messages.taking_back(turn.game.turn, turn.move))
+      }
+      :quit => {
+        Console.print("The game was left unfinished.")
+        return
+      }
     }
-
-    Console.print(messages.announcement(game.turn, move))
-    history.play(move)
   }
 }
 
@@ -131,14 +139,16 @@ fn think(game: Game, skill: Skill, edit rng: Rng) -> Move {
   move
 }
 
-// Asks until the player gives a legal move. Returns none if they quit, or the input ends.
-fn ask(game: Game, edit input: io.Reader) -> Move? {
-  claim if succeeds and result is some(move) { game.allows(move) }
+// Asks until the player gives a legal move, can take one back or quits, as they do if the input
+// ends.
+fn ask(history: History, seats: Seats, edit input: io.Reader) -> Choice {
+  claim if succeeds and result is :play(move) { history.game.allows(move) }
   claim fails == (io.Reader.read_line failed _)
 
+  game = history.game
   loop {
     Console.print(messages.prompt(game))
-    line = try input.read_line()
+    line = input.read_line() else return :quit
     command = parse_command(line.utf8_lossy()) catch mistake {
       Console.print(mistake.message)
       continue
@@ -146,14 +156,16 @@ fn ask(game: Game, edit input: io.Reader) -> Move? {
 
     match command {
       :play(move) => {
-        refusal = game.refusal(move) else return move
+        refusal = game.refusal(move) else return :play(move)
         Console.print(refusal.message)
       }
       :preview(click) => preview(game.pouch, click)
       :compare => Console.print(messages.comparison(game.turn, compare_clicks(game)))
+      :undo if history.can_undo(seats) => return :undo
+      :undo => Console.print(messages.nothing_to_undo)
       :show => show(game)
       :help => Console.print(messages.help())
-      :quit => return none
+      :quit => return :quit
     }
   }
 }
