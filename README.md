@@ -51,6 +51,8 @@ So a click beside your own seeds gives them a head start, and a seed kept in han
 player's click costly.
 
 The computer always answers the same moves in the same way, so `undo` never gets a luckier reply.
+After the score, a game with a person in it stays open until you quit. You can still go back over
+it, and `show` prints the growth and the score again.
 
 ## What's proved
 For every pouch and every click:

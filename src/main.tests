@@ -11,6 +11,8 @@ import ./messages { announcement, hands, help, legend, prompt, score, verdict, w
 import ./picture { draw_pouch, draw_stages }
 import ./pouch { Player, Pouch }
 
+const last_prompt = "The game is over: undo, moves, save or quit?\n"
+
 fn with_game(scene: fn()) { scenarios.run(main, autostart: false, scene) }
 
 test "a pouch's number decides its creases" with scenarios {
@@ -61,7 +63,7 @@ test "two people play a whole game" with scenarios {
     expect output.contains("O pinches a wall from e3 to e5.\n")
     expect output.contains("X's seeds wake: c4 at tick 0.\nO's seeds wake: h4 at tick 5.\n")
     expect output.count("Tick") == 6
-    expect output.ends_with("X 33, O 33, tied 0. It's a draw.\n")
+    expect output.ends_with("X 33, O 33, tied 0. It's a draw.\n{last_prompt}")
   })
 }
 
@@ -130,7 +132,7 @@ test "any game is shown turn by turn, and no refused move changes it" (
   ending = [
     "{wakings(pouch, clicked, :x)}\n{wakings(pouch, clicked, :o)}",
     draw_stages(pouch, clicked, growth),
-    "{legend}\n{score(growth)}. {verdict(growth)}\n",
+    "{legend}\n{score(growth)}. {verdict(growth)}\n{last_prompt}",
   ]
 
   with_game(() => {
@@ -146,7 +148,7 @@ test "a player can compare clicks, and the reply that it names does what it says
     output = two_people(opening + ["compare", "click a4", "seed h4"])
     expect output.contains("X compares 73 clicks. The best are:\n")
     expect output.contains("  click a4 ends 23 ahead after O's best last move, seed h4\n")
-    expect output.ends_with("X wins by 23 cells.\n")
+    expect output.ends_with("X wins by 23 cells.\n{last_prompt}")
   })
 }
 
@@ -171,7 +173,7 @@ test "O's clicks are compared from O's side" with scenarios {
     ] = words else { panic("O's best click is ahead") }
 
     played = two_people(opening + ["click {cell}", words[10..].join(" ")])
-    expect played.ends_with("O wins by {lead} cells.\n")
+    expect played.ends_with("O wins by {lead} cells.\n{last_prompt}")
   })
 }
 
@@ -212,7 +214,7 @@ test "a click that's tried ends as it does when it's made and passed" (click: Ce
     name = cell_name(click)
     output = two_people(["seed c4", "seed i3", "try {name}", "click {name}", "pass"])
     tried = (output.cut_text("If nothing more were placed: ").1 else "").lines()[0]
-    expect (output.lines().last() else "").starts_with("{tried} ")
+    expect (output.trim_suffix(last_prompt).lines().last() else "").starts_with("{tried} ")
   })
 }
 
@@ -247,7 +249,7 @@ test "the computer answers a click with its last move" with scenarios {
   with_game(() => {
     output = run_command("--pouch 7 -o {each(Skill.all).name}", input: "click f4\n").stdout
     expect output.contains("O plants a seed at ")
-    expect output.ends_with("X 0, O 69, tied 0. O wins by 69 cells.\n")
+    expect output.ends_with("X 0, O 69, tied 0. O wins by 69 cells.\n{last_prompt}")
   })
 }
 
@@ -316,7 +318,7 @@ test "undo takes back the computer's answer too, and the game goes on as a fresh
     expect rest == after_welcome(output_of("--pouch 7", moves))
     expect rest.lines().filter(line => line.starts_with("O p"))
       == ["O plants a seed at e4.", "O plants a seed at k6.", "O pinches a wall from h3 to j3."]
-    expect rest.contains("X 35, O 31, tied 0. X wins by 4 cells.\n")
+    expect rest.ends_with("X 35, O 31, tied 0. X wins by 4 cells.\n{last_prompt}")
   })
 }
 
@@ -335,5 +337,69 @@ test "two people take back one move at a time, as far as the start" with scenari
     expect output.lines().filter(line => line.contains("takes back"))
       == ["X takes back click c4.", "O takes back wall e4 e6.", "X takes back seed c4."]
     expect after(output, "X takes back seed c4.\n") == after_welcome(two_people(["undo"]))
+  })
+}
+
+// Beats the novice, types the lines, and returns what's printed after the first question about
+// them.
+fn after_score(lines: [Str]) -> Text {
+  after(output_of("--pouch 7", ["seed c4", "seed h4", "click c4"][..] + lines), last_prompt)
+}
+
+test "after the score, quit or the end of the input prints nothing more" with scenarios {
+  with_game(() => {
+    expect after_score(["quit", "help"]) == "" and after_score([]) == ""
+  })
+}
+
+test "after the score, a move, try and compare are told that the game is over" with scenarios {
+  with_game(() => {
+    lines = ["seed f2", "wall f2", "click f2", "pass", "try f2", "try a1", "compare"]
+    expect after_score(lines) == "The game is over.\n{last_prompt}".repeat(lines.size)
+  })
+}
+
+test "after the score, show repeats the growth, and help and mistakes are as ever" with scenarios {
+  with_game(() => {
+    output = output_of("--pouch 7", ["seed c4", "seed h4", "click c4"])
+    expect after_score(["show"]) == after(output, "O pinches a wall from h3 to j3.\n")
+    expect after_score(["help", "dance"])
+      == "{help()}\n{last_prompt}That isn't a command. Type help to see them.\n{last_prompt}"
+  })
+}
+
+test "a person in either seat is asked after the score, and two computers aren't" with scenarios {
+  with_game(() => {
+    expect output_of("--pouch 7 -x novice -o human", ["click f4"]).ends_with(last_prompt)
+    expect output_of("--pouch 7 -x expert -o expert", ["undo"])
+      .ends_with("X 28, O 19, tied 1. X wins by 9 cells.\n")
+  })
+}
+
+// X could have clicked in place of its third seed, and O has used all of its walls.
+const slow_win = ["seed c4", "wall b1", "seed h4", "wall c1", "seed f2", "wall d1", "click c4"]
+
+test "taking back a last wall from an empty hand gains no wall" with scenarios {
+  with_game(() => {
+    output = two_people(slow_win[..] + ["w e6 e4", "undo", "undo", "undo"])
+    said = after(output, last_prompt)
+    expect said.lines().filter(line => line.starts_with("X") or line.starts_with("O")) == [
+      "O takes back wall e4 e6.",
+      "X has 1 seed and 3 walls. O has 4 seeds and 0 walls.",
+      "O, your last move before the click at c4: seed, wall or pass?",
+      "X takes back click c4.",
+      "X has 1 seed and 3 walls. O has 4 seeds and 0 walls.",
+      "X, your move?",
+      "O takes back wall d1.",
+      "X has 1 seed and 3 walls. O has 4 seeds and 1 wall.",
+      "O, your move?",
+    ]
+  })
+}
+
+test "a pass can be taken back, and then the game is unfinished again" with scenarios {
+  with_game(() => {
+    expect after(two_people(["click c4", "pass", "undo"]), "{last_prompt}O takes back pass.\n")
+      == after(two_people(["click c4"]), "X clicks at c4!\n")
   })
 }

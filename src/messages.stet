@@ -55,6 +55,8 @@ pub fn hands(game: Game) -> Text {
 }
 
 pub fn prompt(game: Game) -> Text {
+  if game.phase is :over(_) { return "The game is over: undo, moves, save or quit?" }
+
   player = game.turn.letter
   placements = game.placements()
   if game.phase is :last_move(click) {

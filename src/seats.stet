@@ -15,3 +15,5 @@ pub fn Seats.seat_of(self, player: Player) -> Seat {
 }
 
 pub fn Seats.is_human(self, player: Player) -> Bool { @seat_of(player) == :human }
+
+pub fn Seats.has_human(self) -> Bool { @x == :human or @o == :human }

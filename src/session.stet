@@ -27,7 +27,14 @@ spec fn is_turn_of(game: Game, seat: Seat, seats: Seats) -> Bool {
 
 pub fn play(take history: History, seats: Seats) {
   // Each seat plays as it's named, and makes only its own player's moves, the last move included.
-  claim before ask(asked, _, _) { is_turn_of(asked.game, :human, seats) }
+  claim before ask(asked, _, _) {
+    if asked.game.phase is :over(_) {
+      seats.x == :human or seats.o == :human
+    } else {
+      is_turn_of(asked.game, :human, seats)
+    }
+  }
+
   claim before choose_move(game, skill, _) {
     match skill {
       :novice => is_turn_of(game, :novice, seats)
@@ -41,13 +48,11 @@ pub fn play(take history: History, seats: Seats) {
   var input = io.stdin()
   loop {
     game = history.game
-    if game.phase is :over(click) {
-      show_growth(game.pouch, click)
-      return
-    }
-
+    is_over = game.phase is :over(_)
     show(game)
-    choice: Choice = if seats.seat_of(game.turn).skill is some(skill) {
+    if is_over and not seats.has_human() { return }
+
+    choice: Choice = if not is_over and seats.seat_of(game.turn).skill is some(skill) {
       var rng = history.computer_rng(seats)
       :play(think(game, skill, edit rng))
     } else {
@@ -63,7 +68,7 @@ pub fn play(take history: History, seats: Seats) {
         Console.print(messages.taking_back(turn.game.turn, turn.move))
       }
       :quit => {
-        Console.print("The game was left unfinished.")
+        if not is_over { Console.print("The game was left unfinished.") }
         return
       }
     }
@@ -75,6 +80,11 @@ fn print_picture(text: Str) {
 }
 
 fn show(game: Game) {
+  if game.phase is :over(clicked) {
+    show_growth(game.pouch, clicked)
+    return
+  }
+
   click: Cell? = if game.phase is :last_move(cell) { cell } else { none }
   print_picture(picture.draw_pouch(game.pouch, click))
   Console.print(messages.hands(game))
@@ -159,6 +169,7 @@ fn ask(history: History, seats: Seats, edit input: io.Reader) -> Choice {
         refusal = game.refusal(move) else return :play(move)
         Console.print(refusal.message)
       }
+      :preview(_) | :compare if game.phase is :over(_) => Console.print(Refusal.game_over.message)
       :preview(click) => preview(game.pouch, click)
       :compare => Console.print(messages.comparison(game.turn, compare_clicks(game)))
       :undo if history.can_undo(seats) => return :undo
