@@ -2,7 +2,7 @@
 import ./game { Move, Wall }
 import ./grid { Cell, cell_name, parse_cell }
 
-pub type Command = play(Move) | preview(Cell) | compare | undo | show | help | quit
+pub type Command = play(Move) | preview(Cell) | compare | undo | moves | show | help | quit
 
 pub table Mistake | message: Str {
   unknown         | "That isn't a command. Type help to see them."
@@ -28,6 +28,7 @@ pub fn parse_command(line: Str) -> Command {
     ["try" | "t", ..] => fail Mistake.try_usage
     ["compare"] => :compare
     ["undo"] => :undo
+    ["moves"] => :moves
     [] | ["show"] => :show
     ["help" | "?"] => :help
     ["quit" | "q"] => :quit

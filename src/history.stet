@@ -1,5 +1,6 @@
 // A game's standing moves, which are those that have been made and not taken back.
 import random { Rng }
+import ./clicks { Outlook, compare_clicks }
 import ./computer { shuffled_placements }
 import ./game { Game, Move }
 import ./pouch { Pouch }
@@ -12,6 +13,15 @@ pub type History {
   pub readonly pouch_number: Int,
   pub readonly turns: List<Turn>,
   pub readonly game: Game,
+}
+
+// Returns the best click, if it was sure to win and the player placed a piece instead.
+pub fn Turn.missed_click(self) -> Outlook? {
+  if @move is :click(_) { return none }
+
+  outlooks = compare_clicks(@game)
+  best = try outlooks.first()
+  if best.lead > 0 { best } else { none }
 }
 
 pub fn History.new(pouch_number: Int) -> History {

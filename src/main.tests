@@ -403,3 +403,41 @@ test "a pass can be taken back, and then the game is unfinished again" with scen
       == after(two_people(["click c4"]), "X clicks at c4!\n")
   })
 }
+
+test "moves lists just the standing moves, the computer's too" with scenarios {
+  with_game(() => {
+    expect output_of("--pouch 7", ["seed f4", "undo", "moves"])
+      .contains("X, your move?\nNo moves yet.\nX, your move?\n")
+    expect output_of("--pouch 7 -x novice -o human", ["undo", "moves"])
+      .contains("O, your move?\n1. X seed c2\nO, your move?\n")
+  })
+}
+
+test "moves notes a missed click only once the game is over" with scenarios {
+  with_game(() => {
+    listed = """
+      1. X seed c4
+      2. O wall b1
+      3. X seed h4
+      4. O wall c1
+      5. X seed f2 (missed click a4, 25 ahead)
+      6. O wall d1
+      7. X click c4
+      """
+
+    output = two_people(slow_win[..] + ["moves", "w e6 e4", "moves"])
+    expect output.contains("pass?\n{listed.replace(" (missed click a4, 25 ahead)", "")}\nO, your")
+    expect after(output, "X 63, O 0, tied 0. X wins by 63 cells.\n")
+      == "{last_prompt}{listed}\n8. O wall e4 e6\n{last_prompt}"
+  })
+}
+
+test "O's missed click is the one that compare listed first" with scenarios {
+  with_game(() => {
+    opening = ["seed k2", "seed f4", "seed k6", "seed c4", "wall b1"]
+    output = two_people(opening[..] + ["compare", "wall c1", "click k4", "pass", "moves"])
+    best = after(output, "The best are:\n  ")
+    words = best.words().list()
+    expect output.contains("\n6. O wall c1 (missed click {words[1]}, {words[3]} ahead)\n")
+  })
+}

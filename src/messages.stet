@@ -4,6 +4,7 @@ import ./command { move_text }
 import ./game { Game, Move, Refusal, max_wall_cells, seeds_each, walls_each }
 import ./grid { Cell, cell_name }
 import ./growth { Growth, ripple_tick }
+import ./history { History }
 import ./pouch { Player, Pouch, other }
 
 const clicks_shown = 3
@@ -39,6 +40,7 @@ pub fn help() -> Text {
       try f4        see what a click there would grow, if nothing more were placed
       compare       list your best clicks, and the last move that hurts each most
       undo          take back a person's latest move, and any computer's after it
+      moves         list the moves, and after the score any win that was missed
       show          draw the pouch again
       quit          leave the game
     """
@@ -105,6 +107,22 @@ pub fn comparison(player: Player, outlooks: [Outlook]) -> Text {
 pub fn waiting(player: Player, outlooks: [Outlook]) -> Text {
   best = standing(outlooks[0].lead)
   "{player.letter} compares {outlooks.size} clicks. Even the best could end {best}, so it waits."
+}
+
+pub fn move_list(history: History) -> Text {
+  if history.turns.is_empty() { return "No moves yet." }
+
+  var lines = List<Text>()
+  for at, turn in history.turns {
+    var line = "{at + 1}. {turn.game.turn.letter} {move_text(turn.move)}"
+    if history.game.phase is :over(_) and turn.missed_click() is some(best) {
+      line.add(" (missed click {cell_name(best.click)}, {standing(best.lead)})")
+    }
+
+    lines.push(line)
+  }
+
+  lines.join("\n")
 }
 
 pub fn forced_click(player: Player) -> Text {

@@ -174,6 +174,7 @@ fn ask(history: History, seats: Seats, edit input: io.Reader) -> Choice {
       :compare => Console.print(messages.comparison(game.turn, compare_clicks(game)))
       :undo if history.can_undo(seats) => return :undo
       :undo => Console.print(messages.nothing_to_undo)
+      :moves => Console.print(messages.move_list(history))
       :show => show(game)
       :help => Console.print(messages.help())
       :quit => return :quit
