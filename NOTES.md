@@ -52,6 +52,8 @@ None.
 - `save` writes the seats now in play, and the computer's choices go by them too.
 - If the disk fails just as a save ends, `save` may report a failure though the new game has already
   replaced the earlier one. The file is always one of the two, whole.
+- `save` fails if another program writes that file meanwhile. It can only miss a write that lands on
+  a saved game in the instant before that's replaced.
 - `--load` ignores case, extra spaces and blank lines in the first three lines too, but `save` only
   replaces a file that begins with exactly "warmer pouch ". Blank lines count in a line's number. A
   file that ends before naming both seats has no bad line to name.

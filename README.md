@@ -40,6 +40,7 @@ X goes first. Each player has 4 seeds and 3 walls, and types one line a turn.
 | `compare` | list your best clicks, and the last move that hurts each most |
 | `undo` | take back a person's latest move, and any computer move after it, as often as you like |
 | `moves` | list the standing moves, and after the score where a click sure to win was missed |
+| `save my game.txt` | write the game to a file, which may replace a saved game but nothing else |
 | `show`, `help`, `quit` | draw the pouch again, read the rules, or leave |
 
 After a click, the other player's last move is a seed if they have one, a wall even if they have

@@ -2,7 +2,16 @@
 import ./game { Move, Wall }
 import ./grid { Cell, cell_name, parse_cell }
 
-pub type Command = play(Move) | preview(Cell) | compare | undo | moves | show | help | quit
+pub type Command =
+  | play(Move)
+  | preview(Cell)
+  | compare
+  | undo
+  | moves
+  | save(Text)
+  | show
+  | help
+  | quit
 
 pub table Mistake | message: Str {
   unknown         | "That isn't a command. Type help to see them."
@@ -11,6 +20,7 @@ pub table Mistake | message: Str {
   wall_usage      | "Name a wall's two ends, or just one cell, as in: wall c3 c5"
   click_usage     | "Name one cell, as in: click f4"
   try_usage       | "Name one cell, as in: try f4"
+  save_usage      | "Name a file, as in: save game.txt"
 }
 
 pub fn parse_command(line: Str) -> Command {
@@ -29,6 +39,8 @@ pub fn parse_command(line: Str) -> Command {
     ["compare"] => :compare
     ["undo"] => :undo
     ["moves"] => :moves
+    ["save"] => fail Mistake.save_usage
+    ["save", ..] => :save(line.trim()["save".size..].trim())
     [] | ["show"] => :show
     ["help" | "?"] => :help
     ["quit" | "q"] => :quit

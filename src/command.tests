@@ -31,3 +31,15 @@ test "a short command means the same as its long one" {
 
   expect parse_command(short) == parse_command(long)
 }
+
+test "a name to save to is the rest of the line, trimmed, with its case kept" {
+  expect parse_command(" \tSAVE \t My  Game É.txt ") == :save("My  Game É.txt")
+  expect parse_command("save save") == :save("save")
+  expect parse_command(each("save", " Save \t")) fails :save_usage
+  expect parse_command(each("saved", "undo 2", "moves x")) fails :unknown
+}
+
+test "whatever separates words is trimmed from a name" {
+  gap = "{Char(u8(each(0..128)))}"
+  if "a{gap}b".words().count() == 2 { expect parse_command("{gap}save{gap}G{gap}") == :save("G") }
+}

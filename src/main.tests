@@ -1,6 +1,7 @@
 // These tests run the real main on a simulated machine.
 import random
-import server/scenarios { run_command }
+import sim
+import server/scenarios { check_concurrent, main_host, read_file, run_command, write_file }
 import ./computer { Skill, choose_move }
 import ./command { move_text }
 import ./game { Game, Move }
@@ -439,5 +440,96 @@ test "O's missed click is the one that compare listed first" with scenarios {
     best = after(output, "The best are:\n  ")
     words = best.words().list()
     expect output.contains("\n6. O wall c1 (missed click {words[1]}, {words[3]} ahead)\n")
+  })
+}
+
+test "save writes the pouch, the seats and the standing moves, and uses no turn" with scenarios {
+  with_game(() => {
+    output = output_of("--pouch 7", ["seed f4", "undo", "seed c4", "seed h4", "SAVE My Game.txt"])
+    expect output.contains("X, your move?\nSaved to My Game.txt.\nX, your move?\n")
+    expect read_file("My Game.txt")
+      == "warmer pouch 7\nx human\no novice\nseed c4\nseed e4\nseed h4\nseed k6\n"
+  })
+}
+
+const two_seats = "warmer pouch 7\nx human\no human\n"
+
+test "save replaces an earlier game, even after the score or in another folder" with scenarios {
+  with_game(() => {
+    name = each("g", "/tmp/g")
+    output = two_people(["click c4", "save {name}", "w e6 e4", "save {name}"])
+    expect output.ends_with("{last_prompt}Saved to {name}.\n{last_prompt}")
+    expect read_file(name) == "{two_seats}click c4\nwall e4 e6\n"
+  })
+}
+
+test "save leaves any other file alone" with scenarios {
+  with_game(() => {
+    contents = each("milk", "", "warmer pouch", "warmer pouches", "Warmer pouch 7", "\n{two_seats}")
+    write_file("list.txt", contents)
+    expect two_people(["save list.txt"])
+      .contains("list.txt isn't a saved game, so it can't be replaced.\nX, your move?\n")
+    expect read_file("list.txt") == contents
+  })
+}
+
+test "a save that can't be made says why, and the same player is asked again" with scenarios {
+  with_game(() => {
+    write_file("list.txt", "milk")
+    output = two_people(["seed c4", "save", "save list.txt/g", "save none/g", "save ."])
+    expect after(output, "O, your move?\n").split_text("\nO, your move?\n").list() == [
+      "Name a file, as in: save game.txt",
+      "Couldn't save to list.txt/g: it isn't a folder.",
+      "Couldn't save to none/g: no such file or folder.",
+      ". isn't a saved game, so it can't be replaced.",
+      "The game was left unfinished.\n",
+    ]
+
+    expect read_file("list.txt") == "milk"
+  })
+}
+
+test "a full disk leaves the earlier game whole" with scenarios {
+  with_game(() => {
+    write_file("g", two_seats)
+    main_host().edit_disk((edit disk) => disk.free_bytes = 0)
+    output = two_people(["seed c4", "save g", "seed h4"])
+    expect output.contains("Couldn't save to g: ") and output.contains("O plants a seed at h4.")
+    expect read_file("g") == two_seats
+  })
+}
+
+test "a kill, a power cut or a failing disk leaves one game or the other" with scenarios {
+  with_game(() => {
+    _ = two_people(["save g"])
+    var output = ""
+    simulate(() => {
+      output = run_command("--pouch 7 -o human", input: "seed c4\nsave g\n").stdout
+    })
+
+    expect read_file("g") == "{two_seats}seed c4\n"
+      or (read_file("g") == two_seats and not output.contains("Saved to g."))
+  })
+}
+
+test "two games that save to one name act as if one saved after the other" with scenarios {
+  with_game(() => {
+    if each(false, true) { write_file("g", two_seats) }
+    check_concurrent("--pouch 1", "--pouch 2", first_input: "save g", second_input: "save g")
+  })
+}
+
+test "a file that another program writes during a save isn't replaced" with scenarios {
+  with_game(() => {
+    operation = each(1..=30)
+    (_, written) = sim.pause_at_file_operation(
+      operation,
+      1m,
+      () => two_people(["save g"]),
+      _ => write_file("g", "milk"),
+    )
+
+    if operation == 30 { expect written is none }  // So no operation was left out.
+    expect read_file("g") == if written is none { two_seats } else { "milk" }
   })
 }

@@ -41,6 +41,7 @@ pub fn help() -> Text {
       compare       list your best clicks, and the last move that hurts each most
       undo          take back a person's latest move, and any computer's after it
       moves         list the moves, and after the score any win that was missed
+      save NAME     write the game to a file
       show          draw the pouch again
       quit          leave the game
     """

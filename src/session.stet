@@ -1,6 +1,7 @@
 // Plays one game over standard input and output.
 import io
 import random { Rng }
+import system
 import terminal
 import ./clicks { compare_clicks, is_sure_of }
 import ./command { parse_command }
@@ -13,6 +14,7 @@ import ./messages
 import ./paint { paint }
 import ./picture
 import ./pouch { Player, Pouch }
+import ./saving { NotASavedGame }
 import ./seats { Seat, Seats }
 
 type Choice = play(Move) | undo | quit
@@ -110,6 +112,19 @@ fn preview(pouch: Pouch, click: Cell) {
   Console.print("If nothing more were placed: {messages.score(growth)}.")
 }
 
+fn save_and_report(name: Str, history: History, seats: Seats) {
+  saving.save(name, history, seats) catch e {
+    Console.print(match e {
+      NotASavedGame(_) => "{name} isn't a saved game, so it can't be replaced."
+      io.Error(error) => "Couldn't save to {error.unquoted()}."
+    })
+
+    return
+  }
+
+  Console.print("Saved to {name}.")
+}
+
 // Chooses the computer's move, and says why it clicks or waits.
 fn think(game: Game, skill: Skill, edit rng: Rng) -> Move {
   require game.phase is not :over(_)
@@ -159,7 +174,9 @@ fn ask(history: History, seats: Seats, edit input: io.Reader) -> Choice {
   loop {
     Console.print(messages.prompt(game))
     line = input.read_line() else return :quit
-    command = parse_command(line.utf8_lossy()) catch mistake {
+
+    // This keeps the bytes of a file's name, even if they aren't UTF-8.
+    command = parse_command(system.decode_file_name(line)) catch mistake {
       Console.print(mistake.message)
       continue
     }
@@ -175,6 +192,7 @@ fn ask(history: History, seats: Seats, edit input: io.Reader) -> Choice {
       :undo if history.can_undo(seats) => return :undo
       :undo => Console.print(messages.nothing_to_undo)
       :moves => Console.print(messages.move_list(history))
+      :save(name) => save_and_report(name, history, seats)
       :show => show(game)
       :help => Console.print(messages.help())
       :quit => return :quit

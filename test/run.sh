@@ -40,3 +40,20 @@ mkfifo answers
   done
 } > out
 expect_text 'The game was left unfinished.'
+
+# Saving neither harms nor waits on a link to another file, a pipe, a device or a huge file.
+echo milk > list.txt
+ln -s list.txt link
+truncate -s 64G huge
+for name in link answers /dev/zero huge; do
+  echo "save $name" | "$PROGRAM" --pouch 7 > out
+  expect_text "$name isn't a saved game"
+done
+rm huge
+[ "$(cat list.txt)" = milk ]
+
+# A name can lead out of the folder, and needn't be UTF-8.
+mkdir below
+name=$(printf 'caf\351')
+(cd below && echo "save ../$name" | "$PROGRAM" --pouch 7 > out)
+[ "$(head -n 1 "$name")" = 'warmer pouch 7' ]
