@@ -23,9 +23,15 @@ the crystals race for the pouch.
     tmp/main -o expert                        # a harder game
     tmp/main -o human                         # two people
     tmp/main -x expert -o expert --pouch 7    # watch the computer play itself
+    tmp/main --load "my game.txt"             # go on with a saved game
 
 Each pouch has a number, which places its four creases. They act as walls. The same number and the
 same moves give the same game. Pictures are in color on a terminal, unless NO_COLOR is set.
+
+A saved game is text: the lines `warmer pouch 7`, `x human` and `o novice`, say, and then a line for
+each move, as it's typed. With `--load`, `-x` or `-o` replaces that saved seat, and `--pouch` is a
+wrong option. Loaded moves can be undone, going by the seats now in play. If a line is bad, or a move
+isn't legal in its turn, the program says which and why, and exits with 1.
 
 ## Playing
 X goes first. Each player has 4 seeds and 3 walls, and types one line a turn.

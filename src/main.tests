@@ -1,7 +1,9 @@
 // These tests run the real main on a simulated machine.
 import random
 import sim
-import server/scenarios { check_concurrent, main_host, read_file, run_command, write_file }
+import server/scenarios {
+  CommandResult, check_concurrent, main_host, read_file, run_command, write_file,
+}
 import ./computer { Skill, choose_move }
 import ./command { move_text }
 import ./game { Game, Move }
@@ -42,7 +44,8 @@ test "the number of a random pouch brings it back" with scenarios {
 
 test "a wrong option exits with 2" with scenarios {
   with_game(() => {
-    expect run_command(each("--pouch many", "-o cat")).exit_code == 2
+    expect run_command(each("--pouch many", "-o cat", "--load g --pouch 7", "--load")).exit_code
+      == 2
   })
 }
 
@@ -531,5 +534,95 @@ test "a file that another program writes during a save isn't replaced" with scen
 
     if operation == 30 { expect written is none }  // So no operation was left out.
     expect read_file("g") == if written is none { two_seats } else { "milk" }
+  })
+}
+
+test "a loaded game goes on where it was saved, and its moves can be undone" with scenarios {
+  with_game(() => {
+    _ = output_of("--pouch 7", ["seed c4", "seed h4", "SAVE My Game.txt"])
+    unsaved = output_of("--pouch 7", ["seed c4", "seed h4", "undo", "seed h4"])
+    output = output_of("--load 'My Game.txt'", ["undo", "seed h4"])
+    expect output.starts_with("Who Clicks the Warmer, pouch 7: human (X) against novice (O)\n")
+    expect after_welcome(output)
+      == "Loaded 4 moves from My Game.txt.\n{after(unsaved, "O plants a seed at k6.\n")}"
+    expect after(output, "O takes back seed k6.\nX takes back seed h4.\n")
+      .contains("O plants a seed at k6.\n")
+  })
+}
+
+test "an option replaces a saved seat, and undo and save go by the new one" with scenarios {
+  with_game(() => {
+    _ = two_people(["seed c4", "seed h4", "click c4", "save g"])
+    expect output_of("--load g", []).contains("O, your last move before the click at c4")
+
+    output = output_of("--load g -o novice", ["undo", "save h"])
+    expect output.contains("O plants a seed at e4.\n")
+    expect after(output, "X 25, O 44, tied 0. O wins by 19 cells.\n")
+      .starts_with("{last_prompt}O takes back seed e4.\nX takes back click c4.\n\n")
+    expect read_file("h") == "warmer pouch 7\nx human\no novice\nseed c4\nseed h4\n"
+    expect output_of("--load g -x expert", ["undo"])
+      .contains("pass?\nX takes back click c4.\nO takes back seed h4.\n\n")
+  })
+}
+
+test "a finished game loads to its growth and score" with scenarios {
+  with_game(() => {
+    moves = ["seed c4", "click c4", "pass"]
+    write_file("g", two_seats + moves.join("\n"))
+    ending = "Loaded 3 moves from g.\n{after(two_people(moves), "X passes.\n")}"
+    expect after_welcome(output_of("--load g", [])) == ending
+
+    // No computer would choose O's click, but it's legal.
+    expect after_welcome(output_of("--load g -x novice -o expert", [])) + last_prompt == ending
+  })
+}
+
+test "a file's moves are read as typed ones are, and blank lines are skipped" with scenarios {
+  with_game(() => {
+    write_file("g", "\nWarmer  pouch -7\r\n\nX human\no HUMAN \n \t\n  C  E4\r\n\n")
+    expect output_of("--load g", ["save h"]).contains("\nLoaded 1 move from g.\n")
+    expect read_file("h") == "warmer pouch -7\nx human\no human\nclick e4\n"
+  })
+}
+
+test "a bad file exits with 1, and names the reason and the first bad line" with scenarios {
+  too_short = "The file ends before it has named the pouch and both seats."
+  no_pouch = "line 1: A saved game begins with its pouch's number, as in: warmer pouch 7"
+  cases: List<(Text, Text)> = [
+    (
+      "{two_seats}seed c4\n\nseed d5\nundo",
+      "line 6: A seed can't touch another seed, even at a corner.",
+    ),
+    ("{two_seats}seed c4\nclick c4\npass\nseed h4\n", "line 7: The game is over."),
+    ("{two_seats}seed c4\nundo\n", "line 5: That isn't a move."),
+    ("{two_seats}save g\n", "line 4: That isn't a move."),
+    ("{two_seats}save\n", "line 4: That isn't a move."),
+    ("{two_seats}seed\n", "line 4: Name one cell, as in: seed c4"),
+    ("", too_short),
+    ("warmer pouch 7\nx human\n", too_short),
+    ("milk", no_pouch),
+    ("warmer pouch 99999999999999999999\n", no_pouch),
+    ("warmer pouch 7\no human\n", "line 2: Say if X is human, novice or expert, as in: x human"),
+    (
+      "warmer pouch 7\nx human\no cat",
+      "line 3: Say if O is human, novice or expert, as in: o human",
+    ),
+  ]
+
+  with_game(() => {
+    for (contents, reason) in cases {
+      write_file("bad", contents)
+      expect run_command("--load bad")
+        == CommandResult { exit_code: 1, stderr: "warmer: bad: {reason}\n" }
+    }
+  })
+}
+
+test "a file that can't be read exits with 1" with scenarios {
+  with_game(() => {
+    expect run_command("--load g")
+      == CommandResult { exit_code: 1, stderr: "warmer: g: no such file or folder\n" }
+    expect run_command("--load /tmp")
+      == CommandResult { exit_code: 1, stderr: "warmer: /tmp: it's a folder\n" }
   })
 }

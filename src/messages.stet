@@ -5,6 +5,7 @@ import ./game { Game, Move, Refusal, max_wall_cells, seeds_each, walls_each }
 import ./grid { Cell, cell_name }
 import ./growth { Growth, ripple_tick }
 import ./history { History }
+import ./loading { BadFile }
 import ./pouch { Player, Pouch, other }
 
 const clicks_shown = 3
@@ -20,6 +21,15 @@ pub fn welcome(pouch_number: Int, x: Str, o: Str) -> Text {
     (click f4). The other gets one last move, and then the crystals race for the
     pouch. Type help for the rules.
     """
+}
+
+pub fn loaded(move_count: Int, name: Str) -> Text {
+  "Loaded {move_count.with_noun("move", "moves")} from {name}."
+}
+
+pub fn bad_file(name: Str, bad: BadFile) -> Text {
+  number = bad.line_number else return "{name}: {bad.reason}"
+  "{name}: line {number}: {bad.reason}"
 }
 
 pub fn help() -> Text {
@@ -41,7 +51,7 @@ pub fn help() -> Text {
       compare       list your best clicks, and the last move that hurts each most
       undo          take back a person's latest move, and any computer's after it
       moves         list the moves, and after the score any win that was missed
-      save NAME     write the game to a file
+      save NAME     write the game to a file, to go on later with --load NAME
       show          draw the pouch again
       quit          leave the game
     """

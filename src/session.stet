@@ -46,7 +46,6 @@ pub fn play(take history: History, seats: Seats) {
 
   claim fails == (io.Reader.read_line failed _)
 
-  Console.print(messages.welcome(history.pouch_number, seats.x.name, seats.o.name))
   var input = io.stdin()
   loop {
     game = history.game

@@ -1,0 +1,73 @@
+// Reads a saved game, by playing its moves from the start.
+import io
+import ./command { parse_command }
+import ./game { Move }
+import ./history { History }
+import ./pouch { Player }
+import ./seats { Seat, Seats }
+
+pub data Setup { history: History, seats: Seats }
+
+// There's no line number if the file ends too soon.
+pub data BadFile { line_number: Int?, reason: Text }
+
+// A line that isn't blank, in lower case.
+data Line { number: Int, text: Text }
+
+type LineReader { input: io.Reader, lines_read: Int = 0 }
+
+pub fn load(path: Path) -> Setup {
+  var reader = LineReader { input: io.reader(path) }
+  var history = History.new(reader.header_line().pouch_number())
+  x = reader.header_line().seat(:x)
+  o = reader.header_line().seat(:o)
+  while reader.next_line() is some(line) {
+    move = line.move()
+    if history.game.refusal(move) is some(refusal) { fail line.fault(refusal.message) }
+    history.play(move)
+  }
+
+  Setup { history, seats: Seats { x, o } }
+}
+
+fn LineReader.next_line(edit self) -> Line? {
+  loop {
+    bytes = try @input.read_line()
+    @lines_read += 1
+    text = bytes.utf8_lossy().lower_ascii()
+    if not text.is_blank() { return Line { number: @lines_read, text } }
+  }
+}
+
+fn LineReader.header_line(edit self) -> Line {
+  reason = "The file ends before it has named the pouch and both seats."
+  @next_line() else fail BadFile { line_number: none, reason }
+}
+
+fn Line.fault(self, reason: Str) -> BadFile { BadFile { line_number: @number, reason } }
+
+fn Line.pouch_number(self) -> Int {
+  if @text.words().list() is ["warmer", "pouch", digits] and digits.to_int() is some(number) {
+    return number
+  }
+
+  fail @fault("A saved game begins with its pouch's number, as in: warmer pouch 7")
+}
+
+fn Line.seat(self, player: Player) -> Seat {
+  if @text.words().list() is [side, name] and side == player.name {
+    if Seat.from_name(name) is some(seat) { return seat }
+  }
+
+  fail @fault("Say if {player.letter} is human, novice or expert, as in: {player.name} human")
+}
+
+fn Line.move(self) -> Move {
+  not_a_move = @fault("That isn't a move.")
+  command = parse_command(@text) catch mistake {
+    fail if mistake is :try_usage | :save_usage { not_a_move } else { @fault(mistake.message) }
+  }
+
+  :play(move) = command else fail not_a_move
+  move
+}
