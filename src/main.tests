@@ -626,3 +626,24 @@ test "a file that can't be read exits with 1" with scenarios {
       == CommandResult { exit_code: 1, stderr: "warmer: /tmp: it's a folder\n" }
   })
 }
+
+test "wherever their game is loaded, two computers go on just as they did" with scenarios {
+  set_time_limit(120s)
+  with_game(() => {
+    whole = output_of("--pouch 7 -x novice -o novice", [])
+    var game = Game.new(Pouch.creased(7)), rng = random.new(7)
+    var saved = "warmer pouch 7\nx novice\no novice\n"
+    while game.phase is not :over(_) {
+      move = choose_move(game, :novice, edit rng)
+      saved.add("{move_text(move)}\n")
+      write_file("g", saved)
+      expect after(output_of("--load g", []), " from g.\n")
+        == after(whole, "{announcement(game.turn, move)}\n")
+      game = game.after(move)
+    }
+  })
+}
+
+test "the help names each way to go back over a game" {
+  expect help().contains(each("  undo ", "  moves ", "  save NAME ", "--load NAME"))
+}

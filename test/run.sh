@@ -57,3 +57,12 @@ mkdir below
 name=$(printf 'caf\351')
 (cd below && echo "save ../$name" | "$PROGRAM" --pouch 7 > out)
 [ "$(head -n 1 "$name")" = 'warmer pouch 7' ]
+"$PROGRAM" --load "$name" < /dev/null > out
+expect_text 'Loaded 0 moves from '
+
+# A saved game has no limit on its blank lines, or on a line's length.
+{ cat "$name"; yes '' | head -n 1000000; head -c 20000000 /dev/zero | tr '\0' ' '; echo pass; } > long
+status=0
+"$PROGRAM" --load long > printed 2> out || status=$?
+[ "$status" = 1 ] && [ ! -s printed ] || { echo "expected a bad file to just exit with 1"; exit 1; }
+expect_text 'warmer: long: line 1000004: Only the last move can be passed.'
