@@ -17,6 +17,9 @@ data Line { number: Int, text: Text }
 type LineReader { input: io.Reader, lines_read: Int = 0 }
 
 pub fn load(path: Path) -> Setup {
+  // A file that can only be read in part isn't taken for a shorter game.
+  claim if succeeds { io.Reader.read_line never failed }
+
   var reader = LineReader { input: io.reader(path) }
   var history = History.new(reader.header_line().pouch_number())
   x = reader.header_line().seat(:x)
