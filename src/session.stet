@@ -44,6 +44,13 @@ pub fn play(take history: History, seats: Seats) {
     }
   }
 
+  // The computer's random numbers are those of the game that it's looking at.
+  claim before choose_move(game, _, rng) {
+    last History.computer_rng(standing, seats) returned given
+      and standing.game == game
+      and identical(given, rng)
+  }
+
   claim fails == (io.Reader.read_line failed _)
 
   var input = io.stdin()
