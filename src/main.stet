@@ -3,6 +3,7 @@ import io
 import ./history { History }
 import ./loading { BadFile, Setup }
 import ./messages
+import ./saving
 import ./seats { Seat, Seats }
 import ./session
 
@@ -17,6 +18,9 @@ data Options {
 Options is cli.Cli {
   x as "-x", o as "-o", pouch as "--pouch NUMBER", load as "--load NAME"
 }
+
+// Only `save` changes any file.
+claim never uses files except [files.read, saving.save]
 
 fn main() -> u8 {
   // The game gets the seats and the pouch that were asked for, or else those that were loaded.

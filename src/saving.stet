@@ -17,6 +17,16 @@ fn saved_text(history: History, seats: Seats) -> Text {
 }
 
 pub fn save(name: Str, history: History, seats: Seats) {
+  // It either takes a free name, or replaces the very bytes that it has seen to be a saved game.
+  claim never uses files except [
+    files.read,
+    io.save_new,
+    file_changes.Snapshot.replace_if_unchanged,
+  ]
+  claim before file_changes.Snapshot.replace_if_unchanged(seen, _, _, _) {
+    if seen.bytes is some(bytes) { bytes.starts_with("warmer pouch ") }
+  }
+
   // The player typed the name, so it may lead anywhere that one after --load can.
   path = system.any_path(name)
   text = saved_text(history, seats)
