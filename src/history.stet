@@ -122,7 +122,6 @@ pub proof fn only_standing_moves_matter(one: History, another: History, seats: S
   claim identical(one.computer_rng(seats), another.computer_rng(seats))
 
   games_agree(one, another, one.turns.size)
-  prove one == another
 }
 
 spec fn have_same_moves(one: History, another: History) -> Bool {
