@@ -1,7 +1,9 @@
 # Notes
 
 ## Open questions
-None.
+- **May `save` write outside the working folder?** Yes. The ticket puts no limit on NAME, and
+  `--load` takes any path, so package.stet says `may edit anything`. Changing that to `may edit .`
+  and `may read $--load` would keep saves in the working folder.
 
 ## Rules that must always hold
 1. Each cell goes to the crystal that reaches it first, and an exact tie stays neutral.
@@ -47,8 +49,8 @@ None.
   output that's lost to a full disk with 101.
 - After the score, a mistyped line such as `seed z9` gets its usual message, not "The game is over."
 - `moves` notes a missed click for either kind of seat. A sure draw isn't a missed win.
-- A saved game's name is any path, taken as typed: `~` and quotes mean nothing special, and no folder
-  is made. An empty file, a folder, a pipe or a device isn't a saved game, so `save` refuses it.
+- A saved game's name is any path, taken as typed: `~` and quotes mean nothing special, and no
+  folder is made. `save` refuses an empty file, a folder, a pipe, a device and a link to nothing.
 - `save` writes the seats now in play, and the computer's choices go by them too.
 - If the disk fails just as a save ends, `save` may report a failure though the new game has already
   replaced the earlier one. The file is always one of the two, whole.

@@ -30,8 +30,8 @@ same moves give the same game. Pictures are in color on a terminal, unless NO_CO
 
 A saved game is text: the lines `warmer pouch 7`, `x human` and `o novice`, say, and then a line for
 each move, as it's typed. With `--load`, `-x` or `-o` replaces that saved seat, and `--pouch` is a
-wrong option. Loaded moves can be undone, going by the seats now in play. If a line is bad, or a move
-isn't legal in its turn, the program says which and why, and exits with 1.
+wrong option. Loaded moves can be undone, going by the seats now in play. If a line is bad, or a
+move isn't legal in its turn, the program says which and why, and exits with 1.
 
 ## Playing
 X goes first. Each player has 4 seeds and 3 walls, and types one line a turn.
@@ -75,7 +75,7 @@ For every game:
 - A move is allowed exactly when the rules under Playing allow it. Each player starts with 4 seeds
   and 3 walls, and a placement costs its own player that one piece, if they have it.
 - A click is followed by exactly one move of the other player's, which can be a wall in any free
-  cell. Nothing else finishes a game, and no game has endless moves.
+  cell. Nothing else finishes a game, and no game has endless standing moves.
 - A move places its own piece and nothing else, and never moves or covers another.
 - The board is a grid of 11 by 7, and steps are counted along its rows and columns.
 
@@ -91,14 +91,28 @@ For the computer, and the list of clicks:
   it waits exactly when it places a piece before the click, and then its best click isn't ahead.
   That proves which message is printed. Its wording is only tested.
 
+For going back over a game:
+- After any undoing and loading, the game is the one that its standing moves give from the start of
+  its pouch, and each was legal in its turn. A hand lacks just the pieces of those moves.
+- An undo takes back the latest move of a human seat and those after it, and no others. It takes
+  back nothing exactly when there's no such move.
+- With the same pouch, seats and standing moves, the computer chooses from the same game with the
+  same random numbers.
+- A move has a missed click exactly when it's a placement made while a click was sure to win, and
+  that's the first click in the list behind `compare`. Printing the notes is only tested.
+- Only `save` changes a file. It either takes a free name, or replaces a file on condition that it
+  still holds bytes that begin "warmer pouch ". It relies on Stet's library to check that condition
+  and to write all or nothing, which is only tested here.
+
 For the program around the game:
-- A person is only asked on a human seat's turn, and the computer only chooses on its own seat's
-  turn, with that seat's skill. That includes the last move. The seats and the pouch are those of
-  the options, whose parsing is only tested.
+- A person is only asked on a human seat's turn, or after the score if either seat is human. The
+  computer only chooses on its own seat's turn, with that seat's skill. That includes the last move.
+  The seats and the pouch are those of the options, or else of the loaded game. Reading those is
+  only tested.
 - The growth has one to six stages, in order, and no cell is reached after the last. A stage's
   heading counts the cells that each player has won by its tick, so the last has the final score.
   Putting those headings and their pictures together on the page is only tested.
-- A game exits with 1 if its input can't be read, and otherwise with 0.
+- A game exits with 1 if it can't be loaded or its input can't be read, and otherwise with 0.
 
 A proof about a result covers the calls that return. The program as a whole isn't proved free of
 panics, which include output that can't be written.
@@ -111,6 +125,11 @@ panics, which include output that can't be written.
 - That the turn loop makes and announces the move that was chosen, that a refused move costs
   nothing, and that the growth shown is that of the game's own pouch and click. Generated games with
   refused moves in them are compared with their whole transcripts.
+- What a saved file holds, that it loads as the same game, and which files are refused and why.
+  Generated runs of moves, undos, saves and loads are compared with a plain list of moves.
+- That a save leaves the earlier game or the new one, whole. It's tried with a full or failing disk,
+  a kill, a power cut and a second game that saves at the same time.
+- That typing `undo`, `moves` or `save` does what it says, and what's answered after the score.
 - The wording of what's printed, including the prompts, which reason a refusal gives, and `try`.
   Every possible lead is read back from the words for it, and the moves that a prompt offers are
   compared with the legal ones.
