@@ -70,7 +70,7 @@ pub fn play(take history: History, seats: Seats) {
     match choice {
       :play(move) => {
         Console.print(messages.announcement(game.turn, move))
-        history.play(move)
+        history.play(move)  // allow(slow-guard): it checks one move a turn.
       }
       :undo => for turn in reverse history.undo(seats) {
         Console.print(messages.taking_back(turn.game.turn, turn.move))
