@@ -1,9 +1,9 @@
 # Notes
 
 ## Open questions
-- **May `save` write outside the working folder?** Yes. The ticket puts no limit on NAME, and
-  `--load` takes any path, so package.stet says `may edit anything`. Changing that to `may edit .`
-  and `may read $--load` would keep saves in the working folder.
+- **Should a save go ahead when its backup can't be made?** The ticket doesn't say. It's refused, and
+  both files stay as they were, since going on would lose the earlier game. That covers a NAME.bak
+  that isn't a saved game (rule 10), is read-only or is too long a name. Another name still works.
 
 ## Rules that must always hold
 1. Each cell goes to the crystal that reaches it first, and an exact tie stays neutral.
@@ -20,6 +20,10 @@
 9. With the same pouch, seats and standing moves, the computer makes the same move, however the game
    got there.
 10. Saving never harms a file that isn't a saved game, and a failed save never harms an earlier one.
+    That goes for NAME.bak as much as for NAME.
+11. When a save says where the earlier game is, that file holds exactly what NAME held, byte for
+    byte, and NAME holds the game in play.
+12. Saving never uses a turn or changes the game in play.
 
 ## Other rules
 - The ripple passes walls, which stop only crystals.
@@ -51,9 +55,18 @@
 - `moves` notes a missed click for either kind of seat. A sure draw isn't a missed win.
 - A saved game's name is any path, taken as typed: `~` and quotes mean nothing special, and no
   folder is made. `save` refuses an empty file, a folder, a pipe, a device and a link to nothing.
+- `save` may write outside the working folder.
+- A save that needs a backup is refused if NAME.bak is a symbolic link, or NAME is one that leads to
+  NAME.bak. Any other link at NAME is followed, and the backup goes beside the link.
+- A save that needs no backup doesn't look at NAME.bak. "Just what would be written" goes by bytes,
+  so the same moves in another spelling, or with other seats, are backed up.
+- A new backup gets NAME's permissions, and one that's replaced keeps its own.
 - `save` writes the seats now in play, and the computer's choices go by them too.
 - If the disk fails just as a save ends, `save` may report a failure though the new game has already
-  replaced the earlier one. The file is always one of the two, whole.
+  replaced the earlier one. The file is always one of the two, whole, and if it's the new one, the
+  earlier one is in NAME.bak.
+- Games that replace files in one folder take turns, if the folder can be locked. A save that has
+  waited 10 seconds for its turn fails.
 - `save` fails if another program writes that file meanwhile. It can only miss a write that lands on
   a saved game in the instant before that's replaced.
 - `--load` ignores case, extra spaces and blank lines in the first three lines too, but `save` only
