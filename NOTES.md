@@ -65,8 +65,8 @@
 - If the disk fails just as a save ends, `save` may report a failure though the new game has already
   replaced the earlier one. The file is always one of the two, whole, and if it's the new one, the
   earlier one is in NAME.bak.
-- Games that replace files in one folder take turns, if the folder can be locked. A save that has
-  waited 10 seconds for its turn fails.
+- Games that replace files in one folder take turns, if the folder can be locked. So such a save waits
+  for as long as any other program has that folder locked.
 - `save` fails if another program writes that file meanwhile. It can only miss a write that lands on
   a saved game in the instant before that's replaced.
 - `--load` ignores case, extra spaces and blank lines in the first three lines too, but `save` only

@@ -46,7 +46,7 @@ test "after any undoing, saving and loading, the game is that of its standing mo
         }
       }
       :reload(next_seats) => {
-        save("g", history, seats)
+        _ = save("g", history, seats)
         loaded = load("g")
         expect loaded == Setup { history, seats }
         (history, seats) = (loaded.history, next_seats)

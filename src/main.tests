@@ -14,9 +14,9 @@ import ./messages { announcement, hands, help, legend, prompt, score, verdict, w
 import ./picture { draw_pouch, draw_stages }
 import ./pouch { Player, Pouch }
 
-const last_prompt = "The game is over: undo, moves, save or quit?\n"
+pub const last_prompt = "The game is over: undo, moves, save or quit?\n"
 
-fn with_game(scene: fn()) { scenarios.run(main, autostart: false, scene) }
+pub fn with_game(scene: fn()) { scenarios.run(main, autostart: false, scene) }
 
 test "a pouch's number decides its creases" with scenarios {
   with_game(() => {
@@ -50,7 +50,7 @@ test "a wrong option exits with 2" with scenarios {
 }
 
 // Types the lines into a game that has to end well, and returns what it prints.
-fn output_of(options: Str, lines: [Str]) -> Text {
+pub fn output_of(options: Str, lines: [Str]) -> Text {
   run = run_command(options, input: lines.join("\n"))
   expect run.exit_code == 0 and run.stderr == ""
   run.stdout
@@ -305,7 +305,7 @@ test "a game between computers is announced and scored as they chose it" with sc
 }
 
 // Returns what's printed after the marker first appears.
-fn after(output: Str, marker: Str) -> Text {
+pub fn after(output: Str, marker: Str) -> Text {
   output.cut_text(marker).1 else panic("{marker} wasn't printed in:\n{output}")
 }
 
@@ -461,7 +461,9 @@ test "save replaces an earlier game, even after the score or in another folder" 
   with_game(() => {
     name = each("g", "/tmp/g")
     output = two_people(["click c4", "save {name}", "w e6 e4", "save {name}"])
-    expect output.ends_with("{last_prompt}Saved to {name}.\n{last_prompt}")
+    expect after(output, last_prompt)
+      == "Saved to {name}. The earlier game is in {name}.bak.\n{last_prompt}"
+    expect read_file("{name}.bak") == "{two_seats}click c4\n"
     expect read_file(name) == "{two_seats}click c4\nwall e4 e6\n"
   })
 }

@@ -1,4 +1,5 @@
 // What the program says to the players.
+import io
 import ./clicks { Outlook }
 import ./command { move_text }
 import ./game { Game, Move, Refusal, max_wall_cells, seeds_each, walls_each }
@@ -7,6 +8,7 @@ import ./growth { Growth, ripple_tick }
 import ./history { History }
 import ./loading { BadFile }
 import ./pouch { Player, Pouch, other }
+import ./saving { NoBackup, Saved, backup_name }
 
 const clicks_shown = 3
 
@@ -30,6 +32,24 @@ pub fn loaded(move_count: Int, name: Str) -> Text {
 pub fn bad_file(name: Str, bad: BadFile) -> Text {
   number = bad.line_number else return "{name}: {bad.reason}"
   "{name}: line {number}: {bad.reason}"
+}
+
+pub fn saved(name: Str, outcome: Saved) -> Text {
+  match outcome {
+    :without_backup => "Saved to {name}."
+    :with_backup => "Saved to {name}. The earlier game is in {backup_name(name)}."
+  }
+}
+
+pub fn no_backup(name: Str, reason: NoBackup) -> Text {
+  backup = backup_name(name)
+  why = match reason {
+    :not_a_saved_game => "{backup} isn't a saved game, so it can't be replaced"
+    :link => "{backup} is a link, or {name} is a link to it"
+    :failed(error) => io.Error { ..error, path: backup }.unquoted()
+  }
+
+  "Couldn't save to {name}: its earlier game can't be kept. {why}."
 }
 
 pub fn help() -> Text {

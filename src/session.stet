@@ -14,7 +14,7 @@ import ./messages
 import ./paint { paint }
 import ./picture
 import ./pouch { Player, Pouch }
-import ./saving { NotASavedGame }
+import ./saving { NoBackup, NotASavedGame }
 import ./seats { Seat, Seats }
 
 type Choice = play(Move) | undo | quit
@@ -119,16 +119,17 @@ fn preview(pouch: Pouch, click: Cell) {
 }
 
 fn save_and_report(name: Str, history: History, seats: Seats) {
-  saving.save(name, history, seats) catch e {
+  saved = saving.save(name, history, seats) catch e {
     Console.print(match e {
       NotASavedGame(_) => "{name} isn't a saved game, so it can't be replaced."
+      NoBackup(reason) => messages.no_backup(name, reason)
       io.Error(error) => "Couldn't save to {error.unquoted()}."
     })
 
     return
   }
 
-  Console.print("Saved to {name}.")
+  Console.print(messages.saved(name, saved))
 }
 
 // Chooses the computer's move, and says why it clicks or waits.

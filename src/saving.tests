@@ -1,0 +1,156 @@
+// These test backups, most of them by running the real main on a simulated machine.
+import file_details
+import system { FakeDisk }
+import server/scenarios { main_host, read_file, read_file_bytes, remove_file, write_file }
+import ./main { after, last_prompt, output_of, with_game }
+
+const no_moves = "warmer pouch 7\nx human\no novice\n"
+const two_moves = "{no_moves}seed c4\nseed e4\n"
+const four_moves = "{two_moves}seed h4\nseed k6\n"
+const backed_up = "Saved to g. The earlier game is in g.bak."
+
+// Returns each file's name and contents, in order of name.
+fn all_files() -> List<(Text, Text)> {
+  var files = List<(Text, Text)>()
+  main_host().edit_disk((edit disk) => {
+    for name, bytes in disk.files { files.push((name, bytes.utf8_lossy())) }
+  })
+
+  files.sorted()
+}
+
+// Returns the answer to a save in a new game, which has to go on with the same turn.
+fn answer_to_save(name: Str) -> Text {
+  said = after(output_of("--pouch 7", ["save {name}"]), "X, your move?\n")
+  expect said.lines()[1..] == ["X, your move?", "The game was left unfinished."]
+  said.lines()[0]
+}
+
+// Leaves four moves in g, and two in g.bak.
+fn save_twice() -> Text {
+  output_of("--pouch 7", ["seed c4", "save g", "seed h4", "save g"])
+}
+
+test "a save to a free name writes nothing else" with scenarios {
+  with_game(() => {
+    expect output_of("--pouch 7", ["seed c4", "save g"]).contains("\nSaved to g.\n")
+    expect all_files() == [("g", two_moves)]
+  })
+}
+
+test "a save keeps the game that it replaces, and uses no turn" with scenarios {
+  with_game(() => {
+    expect save_twice().contains("X, your move?\n{backed_up}\nX, your move?\n")
+    expect all_files() == [("g", four_moves), ("g.bak", two_moves)]
+  })
+}
+
+test "a backup loads, and saving what's there already doesn't push it out" with scenarios {
+  with_game(() => {
+    _ = save_twice()
+    output = output_of("--load g.bak", ["seed h4", "save g"])
+    expect after(output, "\nLoaded 2 moves from g.bak.\n").contains("O plants a seed at k6.\n")
+    expect output.contains("X, your move?\nSaved to g.\nX, your move?\n")
+    expect all_files() == [("g", four_moves), ("g.bak", two_moves)]
+  })
+}
+
+test "each backup takes the place of the one before" with scenarios {
+  with_game(() => {
+    _ = save_twice()
+    output = output_of("--load g", ["click c4", "save g"])
+    expect after(output, "X 35, O 31, tied 0. X wins by 4 cells.\n")
+      == "{last_prompt}{backed_up}\n{last_prompt}"
+    expect all_files() == [("g", "{four_moves}click c4\nwall h3 j3\n"), ("g.bak", four_moves)]
+  })
+}
+
+test "a save to a backup's name keeps that backup too" with scenarios {
+  with_game(() => {
+    _ = save_twice()
+    expect output_of("--load g", ["save g.bak"])
+      .contains("\nSaved to g.bak. The earlier game is in g.bak.bak.\n")
+    expect all_files() == [("g", four_moves), ("g.bak", four_moves), ("g.bak.bak", two_moves)]
+  })
+}
+
+test "a save to a name that's free again leaves its backup" with scenarios {
+  with_game(() => {
+    _ = save_twice()
+    remove_file("g")
+    expect output_of("--pouch 7", ["seed f4", "save g"]).contains("\nSaved to g.\n")
+    expect all_files() == [("g", "{no_moves}seed f4\nseed d3\n"), ("g.bak", two_moves)]
+  })
+}
+
+test "a backup has the whole name, and keeps the earlier game's spelling" with scenarios {
+  with_game(() => {
+    earlier = "warmer pouch 12\nX Human\no human\n\nS  C4"
+    write_file("games/My Game.txt", earlier)
+    expect answer_to_save("games/My Game.txt")
+      == "Saved to games/My Game.txt. The earlier game is in games/My Game.txt.bak."
+    expect all_files() == [("games/My Game.txt", no_moves), ("games/My Game.txt.bak", earlier)]
+
+    output = output_of("--load 'games/My Game.txt.bak'", [])
+    expect output.starts_with("Who Clicks the Warmer, pouch 12: human (X) against human (O)\n")
+    expect after(output, "\nLoaded 1 move from games/My Game.txt.bak.\n").contains("O, your move?")
+  })
+}
+
+test "a backup has the very bytes of a damaged game" (rest: List<u8>) with scenarios {
+  with_game(() => {
+    earlier = concat(["warmer pouch ", rest, "?"])
+    write_file("g", earlier)
+    expect answer_to_save("g") == backed_up
+    expect read_file_bytes("g.bak") == earlier and read_file("g") == no_moves
+  })
+}
+
+test "another file at the backup's name stops only a save that needs a backup" with scenarios {
+  with_game(() => {
+    contents = each("milk", "", "Warmer pouch 7")
+    write_file("g.bak", contents)
+    expect answer_to_save("g") == "Saved to g." and answer_to_save("g") == "Saved to g."
+
+    write_file("g", two_moves)
+    expect answer_to_save("g")
+      == "Couldn't save to g: its earlier game can't be kept. "
+        + "g.bak isn't a saved game, so it can't be replaced."
+    expect all_files() == [("g", two_moves), ("g.bak", contents)]
+  })
+}
+
+// Writes no_moves to g, on the test's own disk.
+fn save_new_game() -> Saved { save("g", History.new(7), Seats { x: :human, o: :novice }) }
+
+test "a backup isn't written through a link" with Fs, Disk, FileInfo, FileControl = FakeDisk.new() {
+  io.save("g", four_moves)
+  io.save("other", two_moves)
+  file_details.make_symlink(system.any_path(each("g", "other", "nothing")), "g.bak")
+  expect save_new_game() fails NoBackup.link
+  expect io.read_text("g") == four_moves and io.read_text("other") == two_moves
+  expect io.list_names(".") == ["g", "g.bak", "other"]
+}
+
+test "a name that leads to its own backup is refused"
+    with Fs, Disk, FileInfo, FileControl = FakeDisk.new() {
+  io.save("g.bak", two_moves)
+  file_details.make_symlink("g.bak", "g")
+  expect save_new_game() fails NoBackup.link
+  expect io.read_text("g.bak") == two_moves
+}
+
+test "a link's backup goes beside the link" with Fs, Disk, FileInfo, FileControl = FakeDisk.new() {
+  io.save("/tmp/real", two_moves)
+  file_details.make_symlink("/tmp/real", "g")
+  expect save_new_game() == :with_backup
+  expect io.read_text("/tmp/real") == no_moves and io.read_text("g.bak") == two_moves
+}
+
+test "a hard link to the game becomes its backup"
+    with Fs, Disk, FileInfo, FileControl = FakeDisk.new() {
+  io.save("g", two_moves)
+  file_details.make_hard_link("g", "g.bak")
+  expect save_new_game() == :with_backup
+  expect io.read_text("g") == no_moves and io.read_text("g.bak") == two_moves
+}
