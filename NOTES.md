@@ -65,6 +65,9 @@
 - If the disk fails just as a save ends, `save` may report a failure though the new game has already
   replaced the earlier one. The file is always one of the two, whole, and if it's the new one, the
   earlier one is in NAME.bak.
+- Any other failed save leaves NAME.bak as it was. For that, a save keeps a copy of the older backup
+  beside it, named warmer-spare- and a number, and needs the room. A kill, a power cut or a failing
+  disk may leave that file behind, as the only copy. It's a saved game, and no later save removes it.
 - Games that replace files in one folder take turns, if the folder can be locked. So such a save waits
   for as long as any other program has that folder locked.
 - `save` fails if another program writes that file meanwhile. It can only miss a write that lands on

@@ -15,6 +15,15 @@ pub type NoBackup = not_a_saved_game | link | failed(io.Error)
 
 pub type Saved = without_backup | with_backup
 
+// The backup of `earlier`, which is what `original` holds, at `path`.
+type Backup {
+  original: Path,
+  earlier: List<u8>,
+  path: Path,
+  older: List<u8>?,  // The backup that this one takes the place of.
+  spare: Path,       // A temporary file, with `older` if there is one, and otherwise `earlier`.
+}
+
 pub fn backup_name(name: Str) -> Text { "{name}.bak" }
 
 fn saved_text(history: History, seats: Seats) -> Text {
@@ -28,7 +37,11 @@ pub fn save(name: Str, history: History, seats: Seats) -> Saved {
   claim never uses files except [
     files.read,
     io.lock,
+    io.remove,
+    io.rename,
+    io.rename_new,
     io.save_new,
+    io.stage,
     io.sync,
     io.sync_parent,
     file_changes.Snapshot.replace_if_unchanged,
@@ -51,7 +64,7 @@ pub fn save(name: Str, history: History, seats: Seats) -> Saved {
     return :without_backup
   }
 
-  back_up(path, earlier, system.any_path(backup_name(name))) catch e {
+  backup = Backup.prepare(name, earlier) catch e {
     fail match e {
       NoBackup(reason) => reason
       NotASavedGame(_) => NoBackup.not_a_saved_game
@@ -59,7 +72,15 @@ pub fn save(name: Str, history: History, seats: Seats) -> Saved {
     }
   }
 
-  Snapshot { bytes: earlier }.replace_if_unchanged(path, text)
+  {
+    backup.write() catch e { fail NoBackup.failed(e) }
+    Snapshot { bytes: earlier }.replace_if_unchanged(path, text)
+  } catch e {
+    backup.undo(text) catch _ {}  // If this fails too, the older backup is still in the spare.
+    fail e
+  }
+
+  io.remove(backup.spare) catch _ {}  // The game is saved, even if the spare is left behind.
   :with_backup
 }
 
@@ -103,15 +124,48 @@ fn read_saved_game(path: Path) -> List<u8>? {
   bytes
 }
 
-fn back_up(path: Path, earlier: [u8], backup: Path) {
+// Writes only the spare.
+fn Backup.prepare(name: Str, earlier: [u8]) -> Backup {
+  original = system.any_path(name)
+  path = system.any_path(backup_name(name))
+
   // Through a link, the backup would replace a game that wasn't named, or be replaced itself.
-  if io.stat_no_follow(backup) is some(stat) {
-    if stat.kind == :link or io.real_path(path) == io.real_path(backup) { fail NoBackup.link }
+  if io.stat_no_follow(path) is some(stat) {
+    if stat.kind == :link or io.real_path(original) == io.real_path(path) { fail NoBackup.link }
   }
 
-  if read_saved_game(backup) is some(older) {
-    Snapshot { bytes: older }.replace_if_unchanged(backup, earlier)
+  // A staged file gets the permissions of the one that it's a copy of. The spare's name isn't made
+  // from the game's, which may already be as long as a name can be.
+  older = read_saved_game(path)
+  spare = system.any_path("{folder_of(name)}warmer-spare-{Random.below(1_000_000_000)}")
+  if older is some(bytes) {
+    io.stage(path, bytes, at: spare)
   } else {
-    io.save_new(backup, earlier)
+    io.stage(original, earlier, at: spare)
+  }
+
+  Backup { original, earlier, path, older, spare }
+}
+
+fn Backup.write(self) {
+  if @older is none {
+    io.rename_new(@spare, @path)
+  } else {
+    Snapshot { bytes: @older }.replace_if_unchanged(@path, @earlier)
   }
 }
+
+// Puts back what was at the backup's name, after a failure to save `text`. That takes no space and
+// waits for no sync, since the disk may be full or failing.
+fn Backup.undo(self, text: Str) {
+  // A save can fail with the new game already in place, and then the earlier one needs its backup.
+  if holds(@original, text) { return }
+
+  if holds(@path, @earlier) {
+    if @older is none { io.remove(@path) } else { io.rename(@spare, @path, durable: false) }
+  }
+
+  io.remove(@spare)
+}
+
+fn holds(path: Path, bytes: [u8]) -> Bool { file_changes.snapshot(path).bytes == bytes }

@@ -1,7 +1,10 @@
 // These test backups, most of them by running the real main on a simulated machine.
 import file_details
+import sim
 import system { FakeDisk }
-import server/scenarios { main_host, read_file, read_file_bytes, remove_file, write_file }
+import server/scenarios {
+  check_concurrent, main_host, read_file, read_file_bytes, remove_file, run_command, write_file,
+}
 import ./main { after, last_prompt, output_of, with_game }
 
 const no_moves = "warmer pouch 7\nx human\no novice\n"
@@ -153,4 +156,117 @@ test "a hard link to the game becomes its backup"
   file_details.make_hard_link("g", "g.bak")
   expect save_new_game() == :with_backup
   expect io.read_text("g") == no_moves and io.read_text("g.bak") == two_moves
+}
+
+test "a new backup is as private as its game"
+    with Fs, Disk, FileInfo, FileControl = FakeDisk.new() {
+  io.save_private("g", two_moves)
+  expect save_new_game() == :with_backup
+  expect file_details.metadata("g.bak", follow: true)?.mode == 0o600
+}
+
+// Puts four moves in g, and in one run of two, an older backup in g.bak.
+fn write_earlier_games() {
+  io.save("g", four_moves)
+  if each(false, true) { io.save("g.bak", two_moves) }
+}
+
+test "a read-only game or backup leaves every file as it was"
+    with Fs, Disk, FileInfo, FileControl = FakeDisk.new() {
+  write_earlier_games()
+  file_details.chmod("./{each(io.list_names("."))}", 0o444)
+  files = copy Fs.files
+  expect save_new_game() fails _
+  expect Fs.files == files
+}
+
+test "wherever the disk fills up, a failed save leaves every file as it was" with scenarios {
+  with_game(() => {
+    write_file("g", two_moves)
+    if each(false, true) { write_file("g.bak", no_moves) }
+    files = all_files()
+    room = 10 * each(0..=15)
+    main_host().edit_disk((edit disk) => disk.free_bytes = room)
+    output = output_of("--pouch 7 -o human", ["seed c4", "seed e4", "seed h4", "save g"])
+    if output.contains(backed_up) {
+      saved = "warmer pouch 7\nx human\no human\nseed c4\nseed e4\nseed h4\n"
+      expect room > 0 and all_files() == [("g", saved), ("g.bak", two_moves)]
+    } else {
+      expect room < 150 and output.contains("\nCouldn't save to g: ") and all_files() == files
+    }
+  })
+}
+
+test "saving what's there already needs no room" with scenarios {
+  with_game(() => {
+    write_file("g", no_moves)
+    main_host().edit_disk((edit disk) => disk.free_bytes = 0)
+    expect answer_to_save("g") == "Saved to g." and all_files() == [("g", no_moves)]
+  })
+}
+
+test "whichever one call fails, both files change or neither does"
+    with Fs, Disk, FileInfo, FileControl = FakeDisk.new() {
+  write_earlier_games()
+  older = copy Fs.files.get("g.bak")
+  call = each(0..=150)
+  Fs.failing_calls = [call]
+  is_saved = (save_new_game() == :with_backup) catch _ { false }
+  if call == 150 { expect not Fs.failing_calls.is_empty() }  // So no call was left out.
+
+  if is_saved or Fs.files.get("g") != four_moves.bytes {
+    expect Fs.files.get("g") == no_moves.bytes and Fs.files.get("g.bak") == four_moves.bytes
+  } else {
+    expect Fs.files.get("g.bak") == older
+  }
+}
+
+test "a kill, a power cut or a failing disk loses no game until the new one is saved"
+    with scenarios {
+  with_game(() => {
+    _ = output_of("--pouch 1", ["save g"])
+    older = read_file("g")
+    _ = output_of("--pouch 2", ["save g"])
+    earlier = read_file("g")
+    var output = ""
+    simulate(() => { output = run_command("--pouch 7", input: "save g\n").stdout })
+
+    if output.contains(backed_up) or read_file("g") != earlier {
+      expect read_file("g") == no_moves and read_file("g.bak") == earlier
+    } else {
+      expect not output.contains("Saved to")
+      expect read_file("g.bak") == older or read_file("g.bak") == earlier
+      expect all_files().any(((_, contents)) => contents == older)
+    }
+  })
+}
+
+test "two games that save to a name and to it or its backup take turns" with scenarios {
+  with_game(() => {
+    write_file("g", four_moves)
+    write_file("g.bak", two_moves)
+    (first, second) = each(("g", "g"), ("g", "g.bak"), ("g.bak", "g"))
+    check_concurrent(
+      "--pouch 1",
+      "--pouch 2",
+      first_input: "save {first}",
+      second_input: "save {second}",
+    )
+  })
+}
+
+test "a file that another program puts at the backup's free name isn't harmed" with scenarios {
+  with_game(() => {
+    write_file("g", two_moves)
+    operation = each(1..=100)
+    (_, written) = sim.pause_at_file_operation(
+      operation,
+      1m,
+      () => answer_to_save("g"),
+      _ => write_file("g.bak", "milk"),
+    )
+
+    if operation == 100 { expect written is none }  // So no operation was left out.
+    expect read_file("g.bak") == if written is none { two_moves } else { "milk" }
+  })
 }
