@@ -33,6 +33,17 @@ each move, as it's typed. With `--load`, `-x` or `-o` replaces that saved seat, 
 wrong option. Loaded moves can be undone, going by the seats now in play. If a line is bad, or a
 move isn't legal in its turn, the program says which and why, and exits with 1.
 
+### Getting an earlier game back
+When `save g` replaces a saved game, it keeps what g held as g.bak, and says so. To get that game
+back, load it:
+
+    tmp/main --load g.bak
+
+Type `save g` there to put it back in g, and the game that was in g becomes the backup. Each name has
+one backup, so the next one takes its place. A save that changes nothing, or takes a free name,
+leaves the backup alone. If the backup can't be made, as when g.bak is some other file of yours, the
+save says why and changes neither file. Save under another name, or move g.bak away.
+
 ## Playing
 X goes first. Each player has 4 seeds and 3 walls, and types one line a turn.
 
@@ -46,7 +57,7 @@ X goes first. Each player has 4 seeds and 3 walls, and types one line a turn.
 | `compare` | list your best clicks, and the last move that hurts each most |
 | `undo` | take back a person's latest move, and any computer move after it, as often as you like |
 | `moves` | list the standing moves, and after the score where a click sure to win was missed |
-| `save my game.txt` | write the game to a file, which may replace a saved game but nothing else |
+| `save my game.txt` | write the game to a file, which may replace only a saved game, kept as `my game.txt.bak` |
 | `show`, `help`, `quit` | draw the pouch again, read the rules, or leave |
 
 After a click, the other player's last move is a seed if they have one, a wall even if they have

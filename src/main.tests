@@ -647,5 +647,5 @@ test "wherever their game is loaded, two computers go on just as they did" with 
 }
 
 test "the help names each way to go back over a game" {
-  expect help().contains(each("  undo ", "  moves ", "  save NAME ", "--load NAME"))
+  expect help().contains(each("  undo ", "  moves ", "  save NAME ", "--load NAME", "NAME.bak"))
 }

@@ -72,6 +72,7 @@ pub fn help() -> Text {
       undo          take back a person's latest move, and any computer's after it
       moves         list the moves, and after the score any win that was missed
       save NAME     write the game to a file, to go on later with --load NAME
+                    (a game that it replaces is kept as NAME.bak)
       show          draw the pouch again
       quit          leave the game
     """

@@ -66,3 +66,28 @@ status=0
 "$PROGRAM" --load long > printed 2> out || status=$?
 [ "$status" = 1 ] && [ ! -s printed ] || { echo "expected a bad file to just exit with 1"; exit 1; }
 expect_text 'warmer: long: line 1000004: Only the last move can be passed.'
+
+# A backup has every byte of a game, however long.
+cp long kept
+echo 'save long' | "$PROGRAM" --pouch 7 > out
+expect_text 'Saved to long. The earlier game is in long.bak.'
+cmp kept long.bak
+
+# A save neither harms nor waits on whatever else has the backup's name.
+cp long kept
+for make in mkfifo mkdir 'truncate -s 64G' 'ln -s list.txt' 'ln -s long'; do
+  rm -r long.bak
+  $make long.bak
+  echo 'save long' | "$PROGRAM" --pouch 8 > out
+  expect_text "Couldn't save to long: its earlier game can't be kept. long.bak is"
+  cmp kept long
+done
+[ "$(cat list.txt)" = milk ]
+
+# A name can have 255 bytes, so one of 251 has a backup, and that backup can't have one.
+name=$(printf '%0251d' 0)
+printf '%s\n' "save $name" 'seed c4' "save $name" 'seed h4' "save $name" "save $name.bak" |
+  "$PROGRAM" --pouch 7 > out
+expect_text "Couldn't save to $name.bak: its earlier game can't be kept."
+[ "$(tail -n 1 "$name")" = 'seed k6' ]
+[ "$(tail -n 1 "$name.bak")" = 'seed e4' ]
