@@ -32,6 +32,38 @@ fn saved_text(history: History, seats: Seats) -> Text {
   text
 }
 
+spec fn is_named(path: Path, name: Str) -> Bool { path.bytes == system.any_path(name).bytes }
+
+spec fn is_backup(path: Path, name: Str) -> Bool { is_named(path, "{name}.bak") }
+
+// Says whether just these bytes have been put in the name's backup.
+spec fn was_kept(earlier: [u8], name: Str) -> Bool {
+  (any Snapshot.replace_if_unchanged(_, to, written, _) returned _ {
+    is_backup(to, name) and written == earlier
+  })
+    or (any io.rename_new(from, to, _) returned _ {
+      is_backup(to, name) and any io.stage(_, written, at, _) returned _ {
+        at.bytes == from.bytes and written == earlier
+      }
+    })
+}
+
+spec fn is_spare(path: Path) -> Bool {
+  any io.stage(_, _, staged, _) returned _ { staged.bytes == path.bytes }
+}
+
+spec fn has_write_failed() -> Bool {
+  Backup.write failed _ or Snapshot.replace_if_unchanged failed _
+}
+
+spec fn may_take_back(path: Path, name: Str) -> Bool {
+  is_backup(path, name)
+    and has_write_failed()
+    and any file_changes.snapshot(from, _) returned seen {
+      from.bytes == path.bytes and seen.bytes is some(bytes) and bytes.starts_with("warmer pouch ")
+    }
+}
+
 pub fn save(name: Str, history: History, seats: Seats) -> Saved {
   // It either takes a free name, or replaces the very bytes that it has seen to be a saved game.
   claim never uses files except [
@@ -44,11 +76,46 @@ pub fn save(name: Str, history: History, seats: Seats) -> Saved {
     io.stage,
     io.sync,
     io.sync_parent,
-    file_changes.Snapshot.replace_if_unchanged,
+    Snapshot.replace_if_unchanged,
   ]
-  claim before file_changes.Snapshot.replace_if_unchanged(seen, _, _, _) {
+  claim before Snapshot.replace_if_unchanged(seen, _, _, _) {
     if seen.bytes is some(bytes) { bytes.starts_with("warmer pouch ") }
   }
+
+  // It reports a backup only once it has written the game over the very bytes that it kept.
+  claim if succeeds and result == :with_backup {
+    any Snapshot.replace_if_unchanged(seen, to, written, _) returned _ {
+      is_named(to, name)
+        and (any saved_text(saved, seated) returned text {
+          saved == history and seated == seats and written == text.bytes
+        })
+        and seen.bytes is some(earlier)
+        and was_kept(earlier, name)
+    }
+  }
+
+  // It replaces nothing but the backup, and a game that it has already kept there.
+  claim before Snapshot.replace_if_unchanged(seen, to, written, _) {
+    is_backup(to, name)
+      or (is_named(to, name)
+        and seen.bytes is some(earlier)
+        and earlier != written
+        and was_kept(earlier, name))
+  }
+
+  // A save that reports no backup has made none.
+  claim if succeeds and result == :without_backup {
+    io.stage never called
+      and io.rename never called
+      and io.rename_new never called
+      and io.remove never called
+      and Snapshot.replace_if_unchanged never called
+  }
+
+  // It removes, or renames over, only its own spare or the backup of a save that has failed.
+  claim before io.rename(_, to, _) { may_take_back(to, name) }
+  claim before io.remove(removed, _) { is_spare(removed) or may_take_back(removed, name) }
+  claim if succeeds { not has_write_failed() }
 
   // The player typed the name, so it may lead anywhere that one after --load can.
   path = system.any_path(name)
