@@ -70,8 +70,9 @@
   disk may leave that file behind, as the only copy. It's a saved game, and no later save removes it.
 - Games that replace files in one folder take turns, if the folder can be locked. So such a save waits
   for as long as any other program has that folder locked.
-- `save` fails if another program writes that file meanwhile. It can only miss a write that lands on
-  a saved game in the instant before that's replaced.
+- `save` fails if another program writes a game or a backup that it has read and is about to replace.
+  It can only miss a write that lands on a saved game in the instant before that's replaced or
+  removed. A free name that's taken meanwhile counts as one that was taken already.
 - `--load` ignores case, extra spaces and blank lines in the first three lines too, but `save` only
   replaces a file that begins with exactly "warmer pouch ". Blank lines count in a line's number. A
   file that ends before naming both seats has no bad line to name.

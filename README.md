@@ -44,6 +44,9 @@ one backup, so the next one takes its place. A save that changes nothing, or tak
 leaves the backup alone. If the backup can't be made, as when g.bak is some other file of yours, the
 save says why and changes neither file. Save under another name, or move g.bak away.
 
+If a crash or a failing disk cuts a save short, the game that was in g.bak may be left beside it, in
+a file named warmer-spare- and a number. You can load that file, or delete it.
+
 ## Playing
 X goes first. Each player has 4 seeds and 3 walls, and types one line a turn.
 
@@ -111,9 +114,17 @@ For going back over a game:
   same random numbers.
 - A move has a missed click exactly when it's a placement made while a click was sure to win, and
   that's the first click in the list behind `compare`. Printing the notes is only tested.
-- Only `save` changes a file. It either takes a free name, or replaces a file on condition that it
-  still holds bytes that begin "warmer pouch ". It relies on Stet's library to check that condition
-  and to write all or nothing, which is only tested here.
+
+For saving:
+- Only `save` changes a file. It writes a game or a backup either to a free name, or over a file on
+  condition that it still holds bytes that begin "warmer pouch ". It relies on Stet's library to
+  check that condition and to write all or nothing, which is only tested here.
+- It replaces NAME only with different bytes, and only once it has put the very bytes that it's
+  replacing in NAME.bak. That a link doesn't make those two one file is only tested.
+- A save that reports a backup has done that, and has written the game in play to NAME. One that
+  succeeds without a backup has replaced and removed nothing. The words for both are only tested.
+- Otherwise it removes or replaces only its own temporary file and, after a write has failed, a
+  NAME.bak that it has seen to be a saved game. That this restores the older backup is only tested.
 
 For the program around the game:
 - A person is only asked on a human seat's turn, or after the score if either seat is human. The
@@ -138,8 +149,9 @@ panics, which include output that can't be written.
   refused moves in them are compared with their whole transcripts.
 - What a saved file holds, that it loads as the same game, and which files are refused and why.
   Generated runs of moves, undos, saves and loads are compared with a plain list of moves.
-- That a save leaves the earlier game or the new one, whole. It's tried with a full or failing disk,
-  a kill, a power cut and a second game that saves at the same time.
+- That a save leaves the earlier game or the new one, whole, and doesn't lose the older backup
+  before the new game is in place. It's tried with a full or failing disk, read-only files, a kill,
+  a power cut and a second game that saves at the same time.
 - That typing `undo`, `moves` or `save` does what it says, and what's answered after the score.
 - The wording of what's printed, including the prompts, which reason a refusal gives, and `try`.
   Every possible lead is read back from the words for it, and the moves that a prompt offers are
