@@ -83,48 +83,49 @@ For every pouch and every click:
 - Crystals never cross a wall: a player gets nothing in a walled-off region that has no seed of
   theirs.
 - A seed wakes just when the ripple reaches it, and always keeps its own cell.
-- The score counts the cells that each player won. Printing it, and the winner, is only tested.
+- The score counts the cells that each player won.
 
 For every game:
 - A move is allowed exactly when the rules under Playing allow it. Each player starts with 4 seeds
   and 3 walls, and a placement costs its own player that one piece, if they have it.
 - A click is followed by exactly one move of the other player's, which can be a wall in any free
-  cell. Nothing else finishes a game, and no game has endless standing moves.
+  cell. Nothing else finishes a game. Every game ends, unless moves keep being taken back.
 - A move places its own piece and nothing else, and never moves or covers another.
 - The board is a grid of 11 by 7, and steps are counted along its rows and columns.
 
 For the computer, and the list of clicks:
 - A lead is the cells that a player wins after the click and the last move, less the other player's.
-- Its moves are legal. While it could place a piece instead, it clicks only if it wins after every
-  legal last move, and it never misses such a click.
+- The computer's moves are legal. While it could place a piece instead, it clicks only if it wins
+  after every legal last move, and it never misses such a click.
 - No click is sure of more than the one that it makes, even when it's forced. No last move ends
   better than the one that it makes.
-- The list behind `compare` has each legal click once, best first. Each has the lead that it's sure
-  of, and a legal last move that holds it to just that. The words for them are only tested.
-- It says that it has to click exactly when it can't place anything before the click. It says that
-  it waits exactly when it places a piece before the click, and then its best click isn't ahead.
-  That proves which message is printed. Its wording is only tested.
+- `compare` ranks every legal click once, best first. Each has the lead that it's sure of, and a
+  legal last move that holds it to just that.
+- Before the click, the computer says that it has to click exactly when it can't place anything. It
+  says that it waits exactly when it places a piece, and then no click was sure to win.
 
-For going back over a game:
+For going back over a game, where the standing moves are those that haven't been taken back:
 - After any undoing and loading, the game is the one that its standing moves give from the start of
   its pouch, and each was legal in its turn. A hand lacks just the pieces of those moves.
 - An undo takes back the latest move of a human seat and those after it, and no others. It takes
   back nothing exactly when there's no such move.
 - With the same pouch, seats and standing moves, the computer chooses from the same game with the
   same random numbers.
-- A move has a missed click exactly when it's a placement made while a click was sure to win, and
-  that's the first click in the list behind `compare`. Printing the notes is only tested.
+- A move counts as a missed click exactly when it placed a piece while a click was sure to win. The
+  click that it missed is the one that `compare` ranks first.
 
-For saving:
-- Only `save` changes a file. It writes a game or a backup either to a free name, or over a file on
-  condition that it still holds bytes that begin "warmer pouch ". It relies on Stet's library to
-  check that condition and to write all or nothing, which is only tested here.
-- It replaces NAME only with different bytes, and only once it has put the very bytes that it's
-  replacing in NAME.bak. That a link doesn't make those two one file is only tested.
-- A save that reports a backup has done that, and has written the game in play to NAME. One that
-  succeeds without a backup has replaced and removed nothing. The words for both are only tested.
+For saving, where any file that begins "warmer pouch " counts as a saved game:
+- Only the code for `save` changes a file. It writes only to a free name, or over a saved game.
+- It replaces NAME only with different bytes, and only after copying NAME's very bytes to NAME.bak.
+- A save that reports a backup has made that copy, and then replaced NAME. One that succeeds without
+  a backup has replaced and removed nothing.
 - Otherwise it removes or replaces only its own temporary file and, after a write has failed, a
-  NAME.bak that it has seen to be a saved game. That this restores the older backup is only tested.
+  saved game at NAME.bak. That may be one that another program has just put there (see REVIEWS.md).
+
+Those proofs limit what a save may do, and don't say how it ends. So it's only tested that NAME ends
+up with the game in play, that NAME.bak still holds the earlier game, that a failed save puts the
+older backup back, and that no other file is moved. The proofs also rely on Stet's library to write
+all or nothing, and to refuse a file that has changed since it was read.
 
 For the program around the game:
 - A person is only asked on a human seat's turn, or after the score if either seat is human. The
@@ -133,11 +134,11 @@ For the program around the game:
   only tested.
 - The growth has one to six stages, in order, and no cell is reached after the last. A stage's
   heading counts the cells that each player has won by its tick, so the last has the final score.
-  Putting those headings and their pictures together on the page is only tested.
 - A game exits with 1 if it can't be loaded or its input can't be read, and otherwise with 0.
 
-A proof about a result covers the calls that return. The program as a whole isn't proved free of
-panics, which include output that can't be written.
+These proofs are about what the program works out. Putting that into words and pictures is only
+tested, and that includes printing the score and naming the winner. It isn't proved that the program
+never crashes. It does crash if its output can't be written.
 
 ## What's checked as it runs
 - Each move is checked again as it's made, so an illegal one would stop the program.
@@ -150,8 +151,8 @@ panics, which include output that can't be written.
 - What a saved file holds, that it loads as the same game, and which files are refused and why.
   Generated runs of moves, undos, saves and loads are compared with a plain list of moves.
 - That a save leaves the earlier game or the new one, whole, and doesn't lose the older backup
-  before the new game is in place. It's tried with a full or failing disk, read-only files, a kill,
-  a power cut and a second game that saves at the same time.
+  before the new game is in place. It's tried with a full or failing disk, read-only files, links,
+  a kill, a power cut and a second game that saves at the same time.
 - That typing `undo`, `moves` or `save` does what it says, and what's answered after the score.
 - The wording of what's printed, including the prompts, which reason a refusal gives, and `try`.
   Every possible lead is read back from the words for it, and the moves that a prompt offers are
