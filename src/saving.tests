@@ -22,9 +22,12 @@ fn all_files() -> List<(Text, Text)> {
   files.sorted()
 }
 
+// Returns what a new game in this pouch saves.
+fn game_file(pouch: Int) -> Text { "warmer pouch {pouch}\nx human\no novice\n" }
+
 // Returns the answer to a save in a new game, which has to go on with the same turn.
-fn answer_to_save(name: Str) -> Text {
-  said = after(output_of("--pouch 7", ["save {name}"]), "X, your move?\n")
+fn answer_to_save(name: Str, pouch: Int = 7) -> Text {
+  said = after(output_of("--pouch {pouch}", ["save {name}"]), "X, your move?\n")
   expect said.lines()[1..] == ["X, your move?", "The game was left unfinished."]
   said.lines()[0]
 }
@@ -120,6 +123,28 @@ test "another file at the backup's name stops only a save that needs a backup" w
       == "Couldn't save to g: its earlier game can't be kept. "
         + "g.bak isn't a saved game, so it can't be replaced."
     expect all_files() == [("g", two_moves), ("g.bak", contents)]
+  })
+}
+
+test "a note that begins like a saved game isn't replaced" with scenarios {
+  with_game(() => {
+    note = "warmer pouch {each("ideas: felt", "7 ideas", "2026-01-01", "")}{each("\n", "")}"
+    write_file("g", game_file(2))
+    write_file("g.bak", note)
+    refusal = "g.bak isn't a saved game, so it can't be replaced."
+    expect answer_to_save("g", 3) == "Couldn't save to g: its earlier game can't be kept. {refusal}"
+    expect answer_to_save("g.bak", 3) == refusal
+    expect all_files() == [("g", game_file(2)), ("g.bak", note)]
+  })
+}
+
+test "a game that doesn't load is backed up if its first line is sound" with scenarios {
+  with_game(() => {
+    damaged = "warmer pouch 12\r\nx human\r\no novice\r\nseed z9\r\n"
+    write_file("g", damaged)
+    expect run_command("--load g").stderr.starts_with("warmer: g: line 4: ")
+    expect answer_to_save("g", 3) == backed_up
+    expect all_files() == [("g", game_file(3)), ("g.bak", damaged)]
   })
 }
 
