@@ -5,6 +5,7 @@ import system { FakeDisk }
 import server/scenarios {
   check_concurrent, main_host, read_file, read_file_bytes, remove_file, run_command, write_file,
 }
+import ./loading { BadFile, load }
 import ./main { after, last_prompt, output_of, with_game }
 
 const no_moves = "warmer pouch 7\nx human\no novice\n"
@@ -150,6 +151,43 @@ test "a game that doesn't load is backed up if its first line is sound" with sce
 
 // Writes no_moves to g, on the test's own disk.
 fn save_new_game() -> Saved { save("g", History.new(7), Seats { x: :human, o: :novice }) }
+
+table Piece | spelling: Str {
+  digit     | "7"
+  too_long  | "99999999999999999999"
+  minus     | "-"
+  plus      | "+"
+  word      | "ideas"
+  space     | " "
+  tab       | "\t"
+  cr        | "\r"
+  accent    | "é"
+}
+
+type Pieces = List<Piece> where it.size <= 4
+
+test "a file is replaced just if it begins exactly right, and its first line would load" (
+  pieces: Pieces,
+  later_lines: List<u8>?,
+) with Fs, Disk, FileInfo, FileControl = FakeDisk.new() {
+  beginning = each("warmer pouch ", "Warmer pouch ", "warmer  pouch ", "warmer pouch\t")
+  first_line = "{beginning}{pieces.map(piece => piece.spelling).join("")}"
+  io.save("trial", "{first_line}\nx human\no human\n")
+  loads = (load("trial").seats.x == :human) catch BadFile(_) { false }
+
+  contents = if later_lines is some(rest) {
+    concat([first_line, "\n", rest])
+  } else {
+    concat([first_line])
+  }
+
+  name = each("g", "g.bak")
+  io.save("g", two_moves)
+  io.save("./{name}", contents)
+  is_saved = (save_new_game() == :with_backup) catch _ { false }
+  expect is_saved == (loads and beginning == "warmer pouch ")
+  if not is_saved { expect io.read("./{name}") == contents }
+}
 
 test "a backup isn't written through a link" with Fs, Disk, FileInfo, FileControl = FakeDisk.new() {
   io.save("g", four_moves)
