@@ -73,6 +73,5 @@
 - `save` fails if another program writes a game or a backup that it has read and is about to replace.
   It can only miss a write that lands on a saved game in the instant before that's replaced or
   removed. A free name that's taken meanwhile counts as one that was taken already.
-- `--load` ignores case, extra spaces and blank lines in the first three lines too, but `save` only
-  replaces a file that begins with exactly "warmer pouch ". Blank lines count in a line's number. A
-  file that ends before naming both seats has no bad line to name.
+- `--load` ignores case, extra spaces and blank lines in the first three lines too. Blank lines count
+  in a line's number. A file that ends before naming both seats has no bad line to name.

@@ -33,6 +33,11 @@ each move, as it's typed. With `--load`, `-x` or `-o` replaces that saved seat, 
 wrong option. Loaded moves can be undone, going by the seats now in play. If a line is bad, or a
 move isn't legal in its turn, the program says which and why, and exits with 1.
 
+`save` replaces nothing but a saved game. A file counts as one only if it begins with exactly
+"warmer pouch ", and `--load` would accept that whole first line. Later lines don't matter, so a
+damaged game is still backed up. A game that you've edited to begin otherwise, as with a capital W,
+may load, but can't be saved over.
+
 ### Getting an earlier game back
 When `save g` replaces a saved game, it keeps what g held as g.bak, and says so. To get that game
 back, load it:
@@ -114,7 +119,7 @@ For going back over a game, where the standing moves are those that haven't been
 - A move counts as a missed click exactly when it placed a piece while a click was sure to win. The
   click that it missed is the one that `compare` ranks first.
 
-For saving, where any file that begins "warmer pouch " counts as a saved game:
+For saving:
 - Only the code for `save` changes a file. It writes only to a free name, or over a saved game.
 - It replaces NAME only with different bytes, and only after copying NAME's very bytes to NAME.bak.
 - A save that reports a backup has made that copy, and then replaced NAME. One that succeeds without
@@ -148,6 +153,7 @@ never crashes. It does crash if its output can't be written.
 - That the turn loop makes and announces the move that was chosen, that a refused move costs
   nothing, and that the growth shown is that of the game's own pouch and click. Generated games with
   refused moves in them are compared with their whole transcripts.
+- Which files count as saved games. Generated first lines are given both to `save` and to `--load`.
 - What a saved file holds, that it loads as the same game, and which files are refused and why.
   Generated runs of moves, undos, saves and loads are compared with a plain list of moves.
 - That a save leaves the earlier game or the new one, whole, and doesn't lose the older backup

@@ -49,12 +49,14 @@ fn LineReader.header_line(edit self) -> Line {
 
 fn Line.fault(self, reason: Str) -> BadFile { BadFile { line_number: @number, reason } }
 
-fn Line.pouch_number(self) -> Int {
-  if @text.words().list() is ["warmer", "pouch", digits] and digits.to_int() is some(number) {
-    return number
-  }
+// Reads a saved game's first line, which has to be in lower case.
+pub fn parse_pouch_line(line: Str) -> Int? {
+  if line.words().list() is ["warmer", "pouch", digits] { digits.to_int() } else { none }
+}
 
-  fail @fault("A saved game begins with its pouch's number, as in: warmer pouch 7")
+fn Line.pouch_number(self) -> Int {
+  reason = "A saved game begins with its pouch's number, as in: warmer pouch 7"
+  parse_pouch_line(@text) else fail @fault(reason)
 }
 
 fn Line.seat(self, player: Player) -> Seat {

@@ -4,6 +4,7 @@ import io
 import system
 import ./command { move_text }
 import ./history { History }
+import ./loading { parse_pouch_line }
 import ./seats { Seats }
 
 const signature = "warmer pouch "
@@ -30,6 +31,11 @@ fn saved_text(history: History, seats: Seats) -> Text {
   var text = "{signature}{history.pouch_number}\nx {seats.x.name}\no {seats.o.name}\n"
   for turn in history.turns { text.add("{move_text(turn.move)}\n") }
   text
+}
+
+// Later lines don't count, so that a damaged game can still be saved over, and is kept.
+fn is_saved_game(bytes: [u8]) -> Bool {
+  bytes.starts_with(signature) and parse_pouch_line(bytes.cut('\n').0.utf8_lossy()) is not none
 }
 
 spec fn is_named(path: Path, name: Str) -> Bool { path.bytes == system.any_path(name).bytes }
@@ -60,7 +66,7 @@ spec fn may_take_back(path: Path, name: Str) -> Bool {
   is_backup(path, name)
     and has_write_failed()
     and any file_changes.snapshot(from, _) returned seen {
-      from.bytes == path.bytes and seen.bytes is some(bytes) and bytes.starts_with("warmer pouch ")
+      from.bytes == path.bytes and seen.bytes is some(bytes) and is_saved_game(bytes)
     }
 }
 
@@ -79,7 +85,7 @@ pub fn save(name: Str, history: History, seats: Seats) -> Saved {
     Snapshot.replace_if_unchanged,
   ]
   claim before Snapshot.replace_if_unchanged(seen, _, _, _) {
-    if seen.bytes is some(bytes) { bytes.starts_with("warmer pouch ") }
+    if seen.bytes is some(bytes) { bytes.starts_with("warmer pouch ") and is_saved_game(bytes) }
   }
 
   // It reports a backup only once it has written the game over the very bytes that it kept.
@@ -177,7 +183,7 @@ fn lock_folder(name: Str) -> io.Lock? {
 
 // Returns none if there's nothing at the path.
 fn read_saved_game(path: Path) -> List<u8>? {
-  claim if succeeds and result is some(bytes) { bytes.starts_with("warmer pouch ") }
+  claim if succeeds and result is some(bytes) { is_saved_game(bytes) }
 
   // Look first, since a read would wait on a pipe, and take in all of a huge file.
   stat = try io.stat(path)
@@ -185,9 +191,12 @@ fn read_saved_game(path: Path) -> List<u8>? {
     fail NotASavedGame {}
   }
 
+  var reader = io.reader(path)
+  if not is_saved_game(reader.read_until('\n') else []) { fail NotASavedGame {} }
+
   // The file may have changed meanwhile, so what counts is the bytes that are being replaced.
   bytes = io.read(path)
-  if not bytes.starts_with(signature) { fail NotASavedGame {} }
+  if not is_saved_game(bytes) { fail NotASavedGame {} }
   bytes
 }
 

@@ -106,7 +106,7 @@ test "a backup has the whole name, and keeps the earlier game's spelling" with s
 
 test "a backup has the very bytes of a damaged game" (rest: List<u8>) with scenarios {
   with_game(() => {
-    earlier = concat(["warmer pouch ", rest, "?"])
+    earlier = concat(["warmer pouch 7\n", rest, "?"])
     write_file("g", earlier)
     expect answer_to_save("g") == backed_up
     expect read_file_bytes("g.bak") == earlier and read_file("g") == no_moves

@@ -44,12 +44,13 @@ expect_text 'The game was left unfinished.'
 # Saving neither harms nor waits on a link to another file, a pipe, a device or a huge file.
 echo milk > list.txt
 ln -s list.txt link
-truncate -s 64G huge
-for name in link answers /dev/zero huge; do
+echo 'warmer pouch ideas: felt' > huge-note
+truncate -s 64G huge huge-note
+for name in link answers /dev/zero huge huge-note; do
   echo "save $name" | "$PROGRAM" --pouch 7 > out
   expect_text "$name isn't a saved game"
 done
-rm huge
+rm huge huge-note
 [ "$(cat list.txt)" = milk ]
 
 # A name can lead out of the folder, and needn't be UTF-8.
