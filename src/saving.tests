@@ -1,7 +1,7 @@
 // These test backups, most of them by running the real main on a simulated machine.
 import file_details
 import sim
-import system { FakeDisk }
+import system { FakeDisk, FileTime }
 import server/scenarios {
   check_concurrent, main_host, read_file, read_file_bytes, remove_file, run_command, write_file,
 }
@@ -241,6 +241,31 @@ test "a read-only game or backup leaves every file as it was"
   files = copy Fs.files
   expect save_new_game() fails _
   expect Fs.files == files
+}
+
+const new_year = FileTime.from_seconds(1_767_225_600)
+
+test "a save that's denied leaves the backup its date and its link" with scenarios {
+  with_game(() => {
+    (read_only, older, answer) = each(
+      ("g", 1, "access is denied."),
+      ("g.bak", 2, "its earlier game can't be kept. g.bak: access is denied."),
+    )
+
+    write_file("g", game_file(2))
+    write_file("g.bak", game_file(older))
+    main_host().run_function(() => {
+      file_details.set_times("g.bak", new_year, new_year)
+      file_details.make_hard_link("g.bak", "keep")
+      file_details.chmod("./{read_only}", 0o444)
+    })
+
+    expect answer_to_save("g", 3) == "Couldn't save to g: {answer}"
+    main_host().run_function(() => {
+      expect io.stat("g.bak")?.modified == new_year and io.is_same_file("g.bak", "keep")
+      expect io.list_names(".") == ["g", "g.bak", "keep"]
+    })
+  })
 }
 
 test "wherever the disk fills up, a failed save leaves every file as it was" with scenarios {
