@@ -2,6 +2,7 @@
 import file_details
 import sim
 import system { FakeDisk, FileTime }
+import unix { Metadata }
 import server/scenarios {
   check_concurrent, main_host, read_file, read_file_bytes, remove_file, run_command, write_file,
 }
@@ -228,22 +229,42 @@ test "a new backup is as private as its game"
   expect file_details.metadata("g.bak", follow: true)?.mode == 0o600
 }
 
-// Puts four moves in g, and in one run of two, an older backup in g.bak.
+const new_year = FileTime.from_seconds(1_767_225_600)
+
+// Puts four moves in g, and may put an older backup in g.bak, with the same bytes or others.
 fn write_earlier_games() {
   io.save("g", four_moves)
-  if each(false, true) { io.save("g.bak", two_moves) }
+  older = each("", two_moves, four_moves)
+  if older == "" { return }
+
+  io.save("g.bak", older)
+  file_details.set_times("g.bak", new_year, new_year)
+  file_details.make_hard_link("g.bak", "keep")
 }
 
-test "a read-only game or backup leaves every file as it was"
+// Returns all that can be seen of a file, but for when it was last read.
+fn look_at(path: Path) -> (List<u8>, Metadata)? {
+  metadata = try file_details.metadata(path, follow: true)
+  (io.read(path), Metadata { ..metadata, accessed: new_year })
+}
+
+test "a game or a backup that may not be written leaves every file untouched"
     with Fs, Disk, FileInfo, FileControl = FakeDisk.new() {
   write_earlier_games()
-  file_details.chmod("./{each(io.list_names("."))}", 0o444)
-  files = copy Fs.files
-  expect save_new_game() fails _
-  expect Fs.files == files
-}
+  if each(false, true) {
+    file_details.chmod("./{each(io.list_names("."))}", 0o444)
+  } else {
+    io.make_folders("shelf")
+    io.rename("g", "shelf/g")
+    file_details.make_symlink("shelf/g", "g")
+    file_details.chmod("shelf", 0o555)
+  }
 
-const new_year = FileTime.from_seconds(1_767_225_600)
+  files = copy Fs.files
+  seen = (look_at("g"), look_at("g.bak"))
+  expect save_new_game() fails _
+  expect Fs.files == files and (look_at("g"), look_at("g.bak")) == seen
+}
 
 test "a save that's denied leaves the backup its date and its link" with scenarios {
   with_game(() => {
