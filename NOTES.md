@@ -20,7 +20,8 @@
 9. With the same pouch, seats and standing moves, the computer makes the same move, however the game
    got there.
 10. Saving never harms a file that isn't a saved game, and a failed save never harms an earlier one.
-    That goes for NAME.bak as much as for NAME.
+    That goes for NAME.bak as much as for NAME. A save that's refused because either may not be
+    written leaves both untouched: bytes, date, owner, permissions and links.
 11. When a save says where the earlier game is, that file holds exactly what NAME held, byte for
     byte, and NAME holds the game in play.
 12. Saving never uses a turn or changes the game in play.

@@ -5,6 +5,7 @@ import system
 import ./command { move_text }
 import ./history { History }
 import ./loading { parse_pouch_line }
+import ./reservation { Reservation, reserve }
 import ./seats { Seats }
 
 const signature = "warmer pouch "
@@ -82,6 +83,8 @@ pub fn save(name: Str, history: History, seats: Seats) -> Saved {
     io.stage,
     io.sync,
     io.sync_parent,
+    reserve,
+    Reservation.release,
     Snapshot.replace_if_unchanged,
   ]
   claim before Snapshot.replace_if_unchanged(seen, _, _, _) {
@@ -143,6 +146,12 @@ pub fn save(name: Str, history: History, seats: Seats) -> Saved {
       NotASavedGame(_) => NoBackup.not_a_saved_game
       io.Error(error) => NoBackup.failed(error)
     }
+  }
+
+  // A game that may not be written is refused before its backup is touched.
+  reserve(path).release() catch e {
+    io.remove(backup.spare) catch _ {}
+    fail e
   }
 
   {
@@ -210,9 +219,11 @@ fn Backup.prepare(name: Str, earlier: [u8]) -> Backup {
     if stat.kind == :link or io.real_path(original) == io.real_path(path) { fail NoBackup.link }
   }
 
+  older = read_saved_game(path)
+  reserve(path).release()  // This refuses a backup that may not be written.
+
   // A staged file gets the permissions of the one that it's a copy of. The spare's name isn't made
   // from the game's, which may already be as long as a name can be.
-  older = read_saved_game(path)
   spare = system.any_path("{folder_of(name)}warmer-spare-{Random.below(1_000_000_000)}")
   if older is some(bytes) {
     io.stage(path, bytes, at: spare)

@@ -284,7 +284,7 @@ test "a save that's denied leaves the backup its date and its link" with scenari
     expect answer_to_save("g", 3) == "Couldn't save to g: {answer}"
     main_host().run_function(() => {
       expect io.stat("g.bak")?.modified == new_year and io.is_same_file("g.bak", "keep")
-      expect io.list_names(".") == ["g", "g.bak", "keep"]
+      expect io.list_names(".") == ["data", "g", "g.bak", "keep"]  // Every scene has a data folder.
     })
   })
 }
@@ -318,10 +318,10 @@ test "whichever one call fails, both files change or neither does"
     with Fs, Disk, FileInfo, FileControl = FakeDisk.new() {
   write_earlier_games()
   older = copy Fs.files.get("g.bak")
-  call = each(0..=150)
+  call = each(0..=200)
   Fs.failing_calls = [call]
   is_saved = (save_new_game() == :with_backup) catch _ { false }
-  if call == 150 { expect not Fs.failing_calls.is_empty() }  // So no call was left out.
+  if call == 200 { expect not Fs.failing_calls.is_empty() }  // So no call was left out.
 
   if is_saved or Fs.files.get("g") != four_moves.bytes {
     expect Fs.files.get("g") == no_moves.bytes and Fs.files.get("g.bak") == four_moves.bytes
