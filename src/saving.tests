@@ -1,4 +1,5 @@
 // These test backups, most of them by running the real main on a simulated machine.
+import file_changes
 import file_details
 import sim
 import system { FakeDisk, FileTime }
@@ -377,5 +378,63 @@ test "a file that another program puts at the backup's free name isn't harmed" w
 
     if operation == 100 { expect written is none }  // So no operation was left out.
     expect read_file("g.bak") == if written is none { two_moves } else { "milk" }
+  })
+}
+
+const last_operation = 200
+
+// Pauses the first game's save before one of its file operations, in each run another, and makes
+// the second game's meanwhile. Each is a pouch and a name. Returns what the two say.
+fn save_at_once(first: (Int, Str), second: (Int, Str)) -> (Text, Text) {
+  operation = each(1..=last_operation)
+  (first_answer, second_answer) = sim.pause_at_file_operation(
+    operation,
+    1s,
+    () => answer_to_save(first.1, first.0),
+    _ => answer_to_save(second.1, second.0),
+  )
+
+  if operation == last_operation { expect second_answer is none }  // So none was left out.
+  (first_answer, second_answer else answer_to_save(second.1, second.0))
+}
+
+test "a game can be saved to the backup's free name while that backup is made" with scenarios {
+  with_game(() => {
+    write_file("g", game_file(1))
+    if each(false, true) {
+      expect save_at_once((7, "g"), (1, "g.bak")) == (backed_up, "Saved to g.bak.")
+    } else {
+      expect save_at_once((1, "g.bak"), (7, "g")) == ("Saved to g.bak.", backed_up)
+    }
+
+    expect all_files() == [("g", game_file(7)), ("g.bak", game_file(1))]
+  })
+}
+
+// Writes a file in place, as cp does.
+fn overwrite(path: Path, contents: Str) {
+  main_host().run_function(() => file_changes.create(path).add(contents))
+}
+
+// Has game 3 save to g, and calls `act` before one of its file operations, in each run another.
+// Returns what the game says, or none if it ended first.
+fn save_during(act: concurrent fn()) -> Text? {
+  operation = each(1..=last_operation)
+  (answer, acted) =
+    sim.pause_at_file_operation(operation, 1m, () => answer_to_save("g", 3), _ => act())
+
+  if operation == last_operation { expect acted is none }  // So none was left out.
+  if acted is none { none } else { answer }
+}
+
+test "a copy of the game that's made at the backup's name during a save stays" with scenarios {
+  with_game(() => {
+    write_file("g", game_file(2))
+    has_older = each(true, false)
+    if has_older { write_file("g.bak", game_file(1)) }
+    answer = save_during(() => overwrite("g.bak", game_file(2))) else return
+    expect has_older or answer == backed_up
+    expect all_files()
+      == [("g", game_file(if answer == backed_up { 3 } else { 2 })), ("g.bak", game_file(2))]
   })
 }
