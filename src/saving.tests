@@ -249,6 +249,12 @@ fn look_at(path: Path) -> (List<u8>, Metadata)? {
   (io.read(path), Metadata { ..metadata, accessed: new_year })
 }
 
+// Like `look_at`, but the same for a file that has been moved away and back.
+fn look_past_moves(path: Path) -> (List<u8>, Metadata)? {
+  (bytes, metadata) = try look_at(path)
+  (bytes, Metadata { ..metadata, changed: new_year })
+}
+
 test "a game or a backup that may not be written leaves every file untouched"
     with Fs, Disk, FileInfo, FileControl = FakeDisk.new() {
   write_earlier_games()
@@ -318,16 +324,20 @@ test "saving what's there already needs no room" with scenarios {
 test "whichever one call fails, both files change or neither does"
     with Fs, Disk, FileInfo, FileControl = FakeDisk.new() {
   write_earlier_games()
-  older = copy Fs.files.get("g.bak")
+  Fs.supports_swaps = each(true, false)
+  older = look_past_moves("g.bak")
   call = each(0..=200)
   Fs.failing_calls = [call]
   is_saved = (save_new_game() == :with_backup) catch _ { false }
   if call == 200 { expect not Fs.failing_calls.is_empty() }  // So no call was left out.
+  Fs.failing_calls = []
 
   if is_saved or Fs.files.get("g") != four_moves.bytes {
     expect Fs.files.get("g") == no_moves.bytes and Fs.files.get("g.bak") == four_moves.bytes
+  } else if Fs.supports_swaps {
+    expect look_past_moves("g.bak") == older
   } else {
-    expect Fs.files.get("g.bak") == older
+    expect look_at("g.bak")?.0 == older?.0  // Such a disk gets a copy back.
   }
 }
 
@@ -436,5 +446,31 @@ test "a copy of the game that's made at the backup's name during a save stays" w
     expect has_older or answer == backed_up
     expect all_files()
       == [("g", game_file(if answer == backed_up { 3 } else { 2 })), ("g.bak", game_file(2))]
+  })
+}
+
+test "a failed save leaves whatever another program has put at either name" with scenarios {
+  set_time_limit(120s)
+  with_game(() => {
+    write_file("g", game_file(2))
+    if each(true, false) { write_file("g.bak", game_file(1)) }
+    contents = each(game_file(1), game_file(2), "milk")
+    is_in_place = each(true, false)
+    answer = save_during(() => {
+      if is_in_place {
+        overwrite("g.bak", contents)
+      } else {
+        write_file("new", contents)
+        main_host().run_function(() => io.rename("new", "g.bak"))
+      }
+
+      overwrite("g", game_file(9))  // This makes the save fail, if it has read g.
+    }) else return
+
+    if answer != backed_up {
+      expect all_files() == [("g", game_file(9)), ("g.bak", contents)]
+    }
+
+    if contents == "milk" { expect read_file("g.bak") == contents }
   })
 }
