@@ -25,6 +25,7 @@
 11. When a save says where the earlier game is, that file holds exactly what NAME held, byte for
     byte, and NAME holds the game in play.
 12. Saving never uses a turn or changes the game in play.
+13. A failed save never removes or undoes what another game or program has saved.
 
 ## Other rules
 - The ripple passes walls, which stop only crystals.
@@ -66,9 +67,11 @@
 - If the disk fails just as a save ends, `save` may report a failure though the new game has already
   replaced the earlier one. The file is always one of the two, whole, and if it's the new one, the
   earlier one is in NAME.bak.
-- Any other failed save leaves NAME.bak as it was. For that, a save keeps a copy of the older backup
-  beside it, named warmer-spare- and a number, and needs the room. A kill, a power cut or a failing
-  disk may leave that file behind, as the only copy. It's a saved game, and no later save removes it.
+- Any other failed save leaves NAME.bak as it was. For that, a save moves the older backup aside, to
+  warmer-spare- and a number. If the disk can't swap two files, or a program has NAME.bak open for
+  writing, it keeps a copy there instead, so a backup that's put back has a new date and no links.
+- A kill, a power cut or a failing disk may leave spare files behind, and no later save removes them.
+  One may be the only copy of the older backup, a copy of the earlier game, cut short or empty.
 - Games that replace files in one folder take turns, if the folder can be locked. So such a save waits
   for as long as any other program has that folder locked.
 - `save` fails if another program writes a game or a backup that it has read and is about to replace.

@@ -50,7 +50,8 @@ leaves the backup alone. If the backup can't be made, as when g.bak is some othe
 save says why and changes neither file. Save under another name, or move g.bak away.
 
 If a crash or a failing disk cuts a save short, the game that was in g.bak may be left beside it, in
-a file named warmer-spare- and a number. You can load that file, or delete it.
+a file named warmer-spare- and a number. Try loading such a file before you delete it. It may instead
+hold a copy of g, part of a game, or nothing at all.
 
 ## Playing
 X goes first. Each player has 4 seeds and 3 walls, and types one line a turn.

@@ -17,13 +17,15 @@ pub type NoBackup = not_a_saved_game | link | failed(io.Error)
 
 pub type Saved = without_backup | with_backup
 
-// The backup of `earlier`, which is what `original` holds, at `path`.
+// The backup of `earlier`, which is what the name holds.
 type Backup {
-  original: Path,
+  name: Text,
   earlier: List<u8>,
-  path: Path,
   older: List<u8>?,  // The backup that this one takes the place of.
-  spare: Path,       // A temporary file, with `older` if there is one, and otherwise `earlier`.
+  // The temporary files so far. Once the backup is in place, the last one holds `older`.
+  spares: List<Path> = [],
+  // Tells the file that this save wrote from another program's, even one with the same bytes.
+  written: io.Stat? = none,
 }
 
 pub fn backup_name(name: Str) -> Text { "{name}.bak" }
@@ -43,33 +45,42 @@ spec fn is_named(path: Path, name: Str) -> Bool { path.bytes == system.any_path(
 
 spec fn is_backup(path: Path, name: Str) -> Bool { is_named(path, "{name}.bak") }
 
-// Says whether just these bytes have been put in the name's backup.
-spec fn was_kept(earlier: [u8], name: Str) -> Bool {
-  (any Snapshot.replace_if_unchanged(_, to, written, _) returned _ {
-    is_backup(to, name) and written == earlier
-  })
-    or (any io.rename_new(from, to, _) returned _ {
-      is_backup(to, name) and any io.stage(_, written, at, _) returned _ {
-        at.bytes == from.bytes and written == earlier
-      }
-    })
-}
-
 spec fn is_spare(path: Path) -> Bool {
   any io.stage(_, _, staged, _) returned _ { staged.bytes == path.bytes }
 }
 
-spec fn has_write_failed() -> Bool {
-  Backup.write failed _ or Snapshot.replace_if_unchanged failed _
+spec fn is_spare_of(earlier: [u8], path: Path) -> Bool {
+  any io.stage(_, written, at, _) returned _ { at.bytes == path.bytes and written == earlier }
 }
 
-spec fn may_take_back(path: Path, name: Str) -> Bool {
-  is_backup(path, name)
-    and has_write_failed()
-    and any file_changes.snapshot(from, _) returned seen {
-      from.bytes == path.bytes and seen.bytes is some(bytes) and is_saved_game(bytes)
-    }
+// Says whether just these bytes have been put in the name's backup.
+spec fn was_kept(earlier: [u8], name: Str) -> Bool {
+  (any io.rename_new(from, to, _) returned _ { is_backup(to, name) and is_spare_of(earlier, from) })
+    or (any io.swap(from, to, _) returned true {
+      is_backup(to, name) and is_spare_of(earlier, from)
+    })
+    or (any io.rename(from, to, _) returned _ {
+      is_backup(to, name) and is_spare_of(earlier, from)
+    })
 }
+
+// Says whether the path is the name's backup, was the last file to be read, and was a saved game.
+spec fn may_replace(path: Path, name: Str) -> Bool {
+  is_backup(path, name)
+    and last file_changes.snapshot(from, _) returned seen
+    and from.bytes == path.bytes
+    and seen.bytes is some(bytes)
+    and is_saved_game(bytes)
+}
+
+// Says whether the path was seen to be one of this save's own files, unchanged.
+spec fn is_own_file(path: Path) -> Bool {
+  last io.stat_no_follow(looked_at) returned some(found)
+    and looked_at.bytes == path.bytes
+    and any io.stat(spare) returned some(made) { is_spare(spare) and made == found }
+}
+
+spec fn has_failed() -> Bool { Backup.write_and_save failed _ }
 
 pub fn save(name: Str, history: History, seats: Seats) -> Saved {
   // It either takes a free name, or replaces the very bytes that it has seen to be a saved game.
@@ -81,6 +92,7 @@ pub fn save(name: Str, history: History, seats: Seats) -> Saved {
     io.rename_new,
     io.save_new,
     io.stage,
+    io.swap,
     io.sync,
     io.sync_parent,
     reserve,
@@ -103,13 +115,12 @@ pub fn save(name: Str, history: History, seats: Seats) -> Saved {
     }
   }
 
-  // It replaces nothing but the backup, and a game that it has already kept there.
+  // It replaces a game only once it has kept it.
   claim before Snapshot.replace_if_unchanged(seen, to, written, _) {
-    is_backup(to, name)
-      or (is_named(to, name)
-        and seen.bytes is some(earlier)
-        and earlier != written
-        and was_kept(earlier, name))
+    is_named(to, name)
+      and seen.bytes is some(earlier)
+      and earlier != written
+      and was_kept(earlier, name)
   }
 
   // A save that reports no backup has made none.
@@ -117,14 +128,29 @@ pub fn save(name: Str, history: History, seats: Seats) -> Saved {
     io.stage never called
       and io.rename never called
       and io.rename_new never called
+      and io.swap never called
       and io.remove never called
       and Snapshot.replace_if_unchanged never called
   }
 
-  // It removes, or renames over, only its own spare or the backup of a save that has failed.
-  claim before io.rename(_, to, _) { may_take_back(to, name) }
-  claim before io.remove(removed, _) { is_spare(removed) or may_take_back(removed, name) }
-  claim if succeeds { not has_write_failed() }
+  // It moves only its own spares, and only to the backup's name, if that's free or a saved game.
+  claim before io.rename_new(from, to, _) { is_spare(from) and is_backup(to, name) }
+  claim before io.swap(from, to, _) { is_spare(from) and may_replace(to, name) }
+  claim before io.rename(from, to, _) { is_spare(from) and may_replace(to, name) }
+
+  // It takes back only a backup that it made itself, and only once it has failed.
+  claim before io.rename(_, to, _) {
+    if has_failed() { is_own_file(to) }
+  }
+
+  claim before io.swap(_, _, _) { not has_failed() }
+  claim before io.remove(removed, _) {
+    is_spare(removed) or (has_failed() and may_replace(removed, name) and is_own_file(removed))
+  }
+
+  claim if succeeds {
+    not has_failed() and Snapshot.replace_if_unchanged never failed
+  }
 
   // The player typed the name, so it may lead anywhere that one after --load can.
   path = system.any_path(name)
@@ -140,7 +166,14 @@ pub fn save(name: Str, history: History, seats: Seats) -> Saved {
     return :without_backup
   }
 
-  backup = Backup.prepare(name, earlier) catch e {
+  // If another program takes the backup's free name, that counts as if it had been taken already.
+  while not replace_game(name, earlier, text) {}
+  :with_backup
+}
+
+// Returns false, and has changed nothing, if another program takes the backup's free name first.
+fn replace_game(name: Str, earlier: [u8], text: Str) -> Bool {
+  older = read_older_backup(name) catch e {
     fail match e {
       NoBackup(reason) => reason
       NotASavedGame(_) => NoBackup.not_a_saved_game
@@ -148,22 +181,18 @@ pub fn save(name: Str, history: History, seats: Seats) -> Saved {
     }
   }
 
-  // A game that may not be written is refused before its backup is touched.
-  reserve(path).release() catch e {
-    io.remove(backup.spare) catch _ {}
+  var backup = Backup { name, earlier, older }
+
+  // This refuses a backup that may not be written.
+  reserve(backup.path()).release() catch e { fail NoBackup.failed(e) }
+
+  is_saved = backup.write_and_save(text) catch e {
+    backup.undo(text) catch _ {}  // If this fails too, the older backup is still in a spare.
     fail e
   }
 
-  {
-    backup.write() catch e { fail NoBackup.failed(e) }
-    Snapshot { bytes: earlier }.replace_if_unchanged(path, text)
-  } catch e {
-    backup.undo(text) catch _ {}  // If this fails too, the older backup is still in the spare.
-    fail e
-  }
-
-  io.remove(backup.spare) catch _ {}  // The game is saved, even if the spare is left behind.
-  :with_backup
+  backup.remove_spares() catch _ {}  // A spare that's left behind doesn't spoil the save.
+  is_saved
 }
 
 // Returns false if another program takes the name first.
@@ -209,50 +238,99 @@ fn read_saved_game(path: Path) -> List<u8>? {
   bytes
 }
 
-// Writes only the spare.
-fn Backup.prepare(name: Str, earlier: [u8]) -> Backup {
-  original = system.any_path(name)
+fn read_older_backup(name: Str) -> List<u8>? {
   path = system.any_path(backup_name(name))
 
   // Through a link, the backup would replace a game that wasn't named, or be replaced itself.
-  if io.stat_no_follow(path) is some(stat) {
-    if stat.kind == :link or io.real_path(original) == io.real_path(path) { fail NoBackup.link }
+  stat = try io.stat_no_follow(path)
+  if stat.kind == :link or io.real_path(system.any_path(name)) == io.real_path(path) {
+    fail NoBackup.link
   }
 
-  older = read_saved_game(path)
-  reserve(path).release()  // This refuses a backup that may not be written.
-
-  // A staged file gets the permissions of the one that it's a copy of. The spare's name isn't made
-  // from the game's, which may already be as long as a name can be.
-  spare = system.any_path("{folder_of(name)}warmer-spare-{Random.below(1_000_000_000)}")
-  if older is some(bytes) {
-    io.stage(path, bytes, at: spare)
-  } else {
-    io.stage(original, earlier, at: spare)
-  }
-
-  Backup { original, earlier, path, older, spare }
+  read_saved_game(path)
 }
 
-fn Backup.write(self) {
-  if @older is none {
-    io.rename_new(@spare, @path)
-  } else {
-    Snapshot { bytes: @older }.replace_if_unchanged(@path, @earlier)
+fn Backup.original(self) -> Path { system.any_path(@name) }
+
+fn Backup.path(self) -> Path { system.any_path(backup_name(@name)) }
+
+// Returns false if another program takes the backup's free name first.
+fn Backup.write_and_save(edit self, text: Str) -> Bool {
+  // A game that may not be written is refused before its backup is touched.
+  reserve(@original()).release()
+
+  is_kept = @write() catch e { fail NoBackup.failed(e) }
+  if is_kept {
+    Snapshot { bytes: @earlier }.replace_if_unchanged(@original(), text)
   }
+
+  is_kept
+}
+
+// Writes a temporary file, with the permissions of `like`. Its name isn't made from the game's,
+// which may already be as long as a name can be.
+fn Backup.add_spare(edit self, like: Path, bytes: [u8]) -> Path {
+  spare = system.any_path("{folder_of(@name)}warmer-spare-{Random.below(1_000_000_000)}")
+  io.stage(like, bytes, at: spare)
+  @spares.push(spare)
+  spare
+}
+
+// Returns false if another program takes the backup's free name first.
+fn Backup.write(edit self) -> Bool {
+  path = @path()
+  draft = @add_spare(if @older is none { @original() } else { path }, copy @earlier)
+  @written = io.stat(draft)
+  older = copy @older else {
+    io.rename_new(draft, path) catch e {
+      if e.reason == :exists and io.stat_no_follow(path) is not none { return false }
+      fail e
+    }
+
+    return true
+  }
+
+  // A swap keeps the older backup's own file, with its date and its links, in case it has to go
+  // back. The syncs come last, so that nothing slow lies between a check and the move.
+  check_unchanged(path, older)
+  if io.swap(draft, path, durable: false) catch io.Error { reason: :busy, .. } { false } {
+    check_unchanged(draft, older)
+  } else {
+    _ = @add_spare(path, older)
+    check_unchanged(path, older)
+    io.rename(draft, path, durable: false)
+  }
+
+  io.sync(path)
+  io.sync_parent(path)
+  true
 }
 
 // Puts back what was at the backup's name, after a failure to save `text`. That takes no space and
 // waits for no sync, since the disk may be full or failing.
 fn Backup.undo(self, text: Str) {
   // A save can fail with the new game already in place, and then the earlier one needs its backup.
-  if holds(@original, text) { return }
+  if holds(@original(), text) { return }
 
-  if holds(@path, @earlier) {
-    if @older is none { io.remove(@path) } else { io.rename(@spare, @path, durable: false) }
+  // The bytes show a write that came too soon to change the file's date.
+  path = @path()
+  if @written is not none and io.stat_no_follow(path) == @written and holds(path, @earlier) {
+    if @older is none {
+      io.remove(path)
+    } else {
+      io.rename(@spares[@spares.size - 1], path, durable: false)
+    }
   }
 
-  io.remove(@spare)
+  @remove_spares()
+}
+
+fn Backup.remove_spares(self) {
+  for spare in @spares { io.remove(spare) }
 }
 
 fn holds(path: Path, bytes: [u8]) -> Bool { file_changes.snapshot(path).bytes == bytes }
+
+fn check_unchanged(path: Path, bytes: [u8]) {
+  if not holds(path, bytes) { fail io.error(path, :changed) }
+}

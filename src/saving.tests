@@ -19,7 +19,10 @@ const backed_up = "Saved to g. The earlier game is in g.bak."
 fn all_files() -> List<(Text, Text)> {
   var files = List<(Text, Text)>()
   main_host().edit_disk((edit disk) => {
-    for name, bytes in disk.files { files.push((name, bytes.utf8_lossy())) }
+    for name, bytes in disk.files {
+      // The fake lists a file that lost its name while it was open under one that begins with NUL.
+      if not name.starts_with("\0") { files.push((name, bytes.utf8_lossy())) }
+    }
   })
 
   files.sorted()
