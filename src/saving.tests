@@ -230,7 +230,21 @@ test "a new backup is as private as its game"
     with Fs, Disk, FileInfo, FileControl = FakeDisk.new() {
   io.save_private("g", two_moves)
   expect save_new_game() == :with_backup
-  expect file_details.metadata("g.bak", follow: true)?.mode == 0o600
+  expect mode_of("g.bak") == 0o600
+}
+
+fn mode_of(path: Path) -> Int? { file_details.metadata(path, follow: true)?.mode }
+
+test "a backup that replaces another gets its game's mode"
+    with Fs, Disk, FileInfo, FileControl = FakeDisk.new() {
+  (mode, older_mode) = each((0o600, 0o644), (0o644, 0o600))
+  io.save("g", game_file(2))
+  io.save("g.bak", game_file(1))
+  file_details.chmod("g", mode)
+  file_details.chmod("g.bak", older_mode)
+  expect save_new_game() == :with_backup
+  expect io.read_text("g") == no_moves and io.read_text("g.bak") == game_file(2)
+  expect mode_of("g") == mode and mode_of("g.bak") == mode
 }
 
 const new_year = FileTime.from_seconds(1_767_225_600)
