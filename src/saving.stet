@@ -49,18 +49,23 @@ spec fn is_spare(path: Path) -> Bool {
   any io.stage(_, _, staged, _) returned _ { staged.bytes == path.bytes }
 }
 
-spec fn is_spare_of(earlier: [u8], path: Path) -> Bool {
-  any io.stage(_, written, at, _) returned _ { at.bytes == path.bytes and written == earlier }
+// Says whether the path is a spare with just these bytes, and with the name's permissions.
+spec fn is_draft(path: Path, earlier: [u8], name: Str) -> Bool {
+  any io.stage(like, written, at, _) returned _ {
+    at.bytes == path.bytes and written == earlier and is_named(like, name)
+  }
 }
 
-// Says whether just these bytes have been put in the name's backup.
+// Says whether such a spare has become the name's backup.
 spec fn was_kept(earlier: [u8], name: Str) -> Bool {
-  (any io.rename_new(from, to, _) returned _ { is_backup(to, name) and is_spare_of(earlier, from) })
+  (any io.rename_new(from, to, _) returned _ {
+    is_backup(to, name) and is_draft(from, earlier, name)
+  })
     or (any io.swap(from, to, _) returned true {
-      is_backup(to, name) and is_spare_of(earlier, from)
+      is_backup(to, name) and is_draft(from, earlier, name)
     })
     or (any io.rename(from, to, _) returned _ {
-      is_backup(to, name) and is_spare_of(earlier, from)
+      is_backup(to, name) and is_draft(from, earlier, name)
     })
 }
 
@@ -121,6 +126,11 @@ pub fn save(name: Str, history: History, seats: Seats) -> Saved {
       and seen.bytes is some(earlier)
       and earlier != written
       and was_kept(earlier, name)
+  }
+
+  // Every file that it makes has the permissions of the one whose bytes it holds, from the start.
+  claim before io.stage(like, written, _, _) {
+    any read_saved_game(from) returned some(bytes) { from.bytes == like.bytes and bytes == written }
   }
 
   // A save that reports no backup has made none.
