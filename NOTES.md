@@ -26,6 +26,7 @@
     byte, and NAME holds the game in play.
 12. Saving never uses a turn or changes the game in play.
 13. A failed save never removes or undoes what another game or program has saved.
+14. A backup is as private as the game that it keeps: every one gets NAME's permissions.
 
 ## Other rules
 - The ripple passes walls, which stop only crystals.
@@ -62,7 +63,6 @@
   NAME.bak. Any other link at NAME is followed, and the backup goes beside the link.
 - A save that needs no backup doesn't look at NAME.bak. "Just what would be written" goes by bytes,
   so the same moves in another spelling, or with other seats, are backed up.
-- A new backup gets NAME's permissions, and one that's replaced keeps its own.
 - `save` writes the seats now in play, and the computer's choices go by them too.
 - If the disk fails just as a save ends, `save` may report a failure though the new game has already
   replaced the earlier one. The file is always one of the two, whole, and if it's the new one, the

@@ -46,8 +46,9 @@ back, load it:
 
 Type `save g` there to put it back in g, and the game that was in g becomes the backup. Each name has
 one backup, so the next one takes its place. A save that changes nothing, or takes a free name,
-leaves the backup alone. If the backup can't be made, as when g.bak is some other file of yours, the
-save says why and changes neither file. Save under another name, or move g.bak away.
+leaves the backup alone. A backup gets g's permissions. If it can't be made, as when g.bak is
+read-only or some other file of yours, the save says why and changes neither file. Save under another
+name, or move g.bak away.
 
 If a crash or a failing disk cuts a save short, the game that was in g.bak may be left beside it, in
 a file named warmer-spare- and a number. Try loading such a file before you delete it. It may instead

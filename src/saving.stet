@@ -289,7 +289,7 @@ fn Backup.add_spare(edit self, like: Path, bytes: [u8]) -> Path {
 // Returns false if another program takes the backup's free name first.
 fn Backup.write(edit self) -> Bool {
   path = @path()
-  draft = @add_spare(if @older is none { @original() } else { path }, copy @earlier)
+  draft = @add_spare(@original(), copy @earlier)
   @written = io.stat(draft)
   older = copy @older else {
     io.rename_new(draft, path) catch e {
