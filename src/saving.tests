@@ -491,3 +491,46 @@ test "a failed save leaves whatever another program has put at either name" with
     if contents == "milk" { expect read_file("g.bak") == contents }
   })
 }
+
+// Makes the working folder one that may be written but not listed, or takes away the disk's locks.
+fn prevent_folder_lock() {
+  if each(true, false) {
+    main_host().run_function(() => file_details.chmod(".", 0o300))
+  } else {
+    main_host().edit_disk((edit disk) => disk.has_flock = false)
+  }
+
+  // A network disk may not be able to swap files either.
+  supports_swaps = each(true, false)
+  main_host().edit_disk((edit disk) => disk.supports_swaps = supports_swaps)
+}
+
+test "one game can save in a folder that can't be locked" with scenarios {
+  with_game(() => {
+    write_file("g", game_file(2))
+    write_file("g.bak", game_file(1))
+    prevent_folder_lock()
+    expect answer_to_save("g", 3) == backed_up
+    expect all_files() == [("g", game_file(3)), ("g.bak", game_file(2))]
+  })
+}
+
+test "two games that save to one name lose nothing in a folder that can't be locked"
+    with scenarios {
+  with_game(() => {
+    write_file("g", game_file(2))
+    if each(true, false) { write_file("g.bak", game_file(1)) }
+    prevent_folder_lock()
+    (third, fourth) = save_at_once((3, "g"), (4, "g"))
+    outcomes: List<(Int, Int)> = match (third == backed_up, fourth == backed_up) {
+      (true, true) => [(3, 4), (4, 3)]
+      (true, false) => [(3, 2)]
+      (false, true) => [(4, 2)]
+      (false, false) => []
+    }
+
+    expect outcomes.any(
+      ((newest, kept)) => all_files() == [("g", game_file(newest)), ("g.bak", game_file(kept))]
+    )
+  })
+}
