@@ -3,6 +3,7 @@ import file_changes
 import file_details
 import sim
 import system { FakeDisk, FileTime }
+import tasks
 import unix { Metadata }
 import server/scenarios {
   check_concurrent, main_host, read_file, read_file_bytes, remove_file, run_command, write_file,
@@ -410,19 +411,21 @@ test "a file that another program puts at the backup's free name isn't harmed" w
 
 const last_operation = 200
 
-// Pauses the first game's save before one of its file operations, in each run another, and makes
-// the second game's meanwhile. Each is a pouch and a name. Returns what the two say.
-fn save_at_once(first: (Int, Str), second: (Int, Str)) -> (Text, Text) {
+// Pauses `first` before one of its file operations, in each run another, and runs `second`. The
+// pause ends after a second, in case that's waiting for it. If `first` ends before the operation,
+// `second` isn't run.
+fn interrupt<T>(first: concurrent fn() -> Text, second: concurrent fn() -> T) -> (Text, T?) {
   operation = each(1..=last_operation)
-  (first_answer, second_answer) = sim.pause_at_file_operation(
-    operation,
-    1s,
-    () => answer_to_save(first.1, first.0),
-    _ => answer_to_save(second.1, second.0),
-  )
+  results = sim.pause_at_file_operation(operation, 1s, first, _ => second())
+  if operation == last_operation { expect results.1 is none }  // So none was left out.
+  results
+}
 
-  if operation == last_operation { expect second_answer is none }  // So none was left out.
-  (first_answer, second_answer else answer_to_save(second.1, second.0))
+// Makes the second save in the middle of the first. Each is a pouch and a name.
+fn save_at_once(first: (Int, Str), second: (Int, Str)) -> (Text, Text) {
+  answers =
+    interrupt(() => answer_to_save(first.1, first.0), () => answer_to_save(second.1, second.0))
+  (answers.0, answers.1 else answer_to_save(second.1, second.0))
 }
 
 test "a game can be saved to the backup's free name while that backup is made" with scenarios {
@@ -443,14 +446,9 @@ fn overwrite(path: Path, contents: Str) {
   main_host().run_function(() => file_changes.create(path).add(contents))
 }
 
-// Has game 3 save to g, and calls `act` before one of its file operations, in each run another.
-// Returns what the game says, or none if it ended first.
+// Has game 3 save to g, and calls `act` in the middle. Returns none if the save ended first.
 fn save_during(act: concurrent fn()) -> Text? {
-  operation = each(1..=last_operation)
-  (answer, acted) =
-    sim.pause_at_file_operation(operation, 1m, () => answer_to_save("g", 3), _ => act())
-
-  if operation == last_operation { expect acted is none }  // So none was left out.
+  (answer, acted) = interrupt(() => answer_to_save("g", 3), act)
   if acted is none { none } else { answer }
 }
 
@@ -532,5 +530,65 @@ test "two games that save to one name lose nothing in a folder that can't be loc
     expect outcomes.any(
       ((newest, kept)) => all_files() == [("g", game_file(newest)), ("g.bak", game_file(kept))]
     )
+  })
+}
+
+// Returns the files after these saves, if they're made one at a time in this order, and each
+// then gets the answer that's beside it.
+fn files_after(take files: Map<Text, Text>, saves: [(Int, Str, Text)]) -> List<(Text, Text)>? {
+  for (pouch, name, answer) in saves {
+    var expected = "Saved to {name}."
+    if files.get(name) is some(earlier) and earlier != game_file(pouch) {
+      files["{name}.bak"] = copy earlier
+      expected.add(" The earlier game is in {name}.bak.")
+    }
+
+    files[name] = game_file(pouch)
+    if answer != expected { return none }
+  }
+
+  files.map((name, contents) => (name, contents)).sorted()
+}
+
+test "without a lock, three saves end as if those that succeed had been made one at a time"
+    with scenarios {
+  set_time_limit(120s)
+  with_game(() => {
+    write_file("g", game_file(2))
+    if each(true, false) { write_file("g.bak", game_file(1)) }
+    at_first = Map.of_pairs(all_files())
+    prevent_folder_lock()
+    saves: List<(Int, Str)> = [(3, "g"), (4, "g"), each((5, "g"), (5, "g.bak"), (2, "g.bak"))]
+    sim.set_max_delay(100ms)
+    answers =
+      simulate(only: [], () => tasks.map(saves, ((pouch, name)) => answer_to_save(name, pouch)))
+
+    expect answers.any(answer => answer.starts_with("Saved"))
+    expect [[0, 1, 2], [0, 2, 1], [1, 0, 2], [1, 2, 0], [2, 0, 1], [2, 1, 0]].any(order => {
+      made = order
+        .filter(at => answers[at].starts_with("Saved"))
+        .map(at => (saves[at].0, saves[at].1, answers[at]))
+      files_after(at_first, made) == all_files()
+    })
+  })
+}
+
+test "without a lock, a game isn't told that it's saved in a backup that's then taken back"
+    with scenarios {
+  with_game(() => {
+    write_file("g", game_file(2))
+    if each(true, false) { write_file("g.bak", game_file(1)) }
+    prevent_folder_lock()
+    (first, second) = interrupt(
+      () => answer_to_save("g", 3),
+      () => {
+        overwrite("g", game_file(9))  // This makes the first save fail, if it has read g.
+        answer_to_save("g.bak", 2)
+      },
+    )
+
+    if first != backed_up and second is some(said) and said.starts_with("Saved") {
+      expect read_file("g.bak") == game_file(2)
+    }
   })
 }
