@@ -73,9 +73,10 @@
 - A kill, a power cut or a failing disk may leave spare files behind, and no later save removes them.
   One may be the only copy of the older backup, a copy of the earlier game, cut short or empty.
 - Games that replace files in one folder take turns, if the folder can be locked. So such a save waits
-  for as long as any other program has that folder locked.
-- `save` fails if another program writes a game or a backup that it has read and is about to replace.
-  It can only miss a write that lands on a saved game in the instant before that's replaced or
-  removed. A free name that's taken meanwhile counts as one that was taken already.
+  for as long as any other program has that folder locked. In any folder, a save also waits for
+  another that's under way of the same NAME or NAME.bak, and says so on standard error after 10 s.
+- `save` fails if another program writes a game or a backup that it has read and is about to replace,
+  apart from the gaps that README.md gives. A free name that's taken meanwhile counts as one that
+  was taken already.
 - `--load` ignores case, extra spaces and blank lines in the first three lines too. Blank lines count
   in a line's number. A file that ends before naming both seats has no bad line to name.

@@ -54,6 +54,21 @@ If a crash or a failing disk cuts a save short, the game that was in g.bak may b
 a file named warmer-spare- and a number. Try loading such a file before you delete it. It may instead
 hold a copy of g, part of a game, or nothing at all.
 
+### Saving while something else writes
+Games that save at the same moment don't harm each other's saves, even in a folder or on a disk that
+can't be locked. There, one of them may be told that the file has changed, and can save again. If a
+crash cuts a save short on a disk with no locks at all, later saves of that name wait until you
+delete the hidden files there that end in `.saving~`.
+
+Other programs, such as `cp`, don't wait for a save, so it checks each file just before replacing it.
+That leaves a gap of an instant between the check and the move, in which their write can be lost:
+- to g, as the new game replaces it
+- to g.bak, as a failed save takes its backup back. It also misses a write of the backup's very bytes
+  that comes too soon to change the file's date
+- to g.bak, as the backup replaces it, but only on a disk that can't swap two files (such as NFS), or
+  while a program has g.bak open for writing
+- to a name that was free, but only on a disk with no hard links, such as some shared folders
+
 ## Playing
 X goes first. Each player has 4 seeds and 3 walls, and types one line a turn.
 

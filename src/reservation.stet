@@ -22,6 +22,11 @@ pub fn reserve(path: Path) -> Reservation {
     :failed(reason) => fail io.error(path, reason)
   }
 
+  // Asking first is quiet, whereas a draft that's denied is also reported on standard error.
+  if FileControl.check_write_access_in(folder, name.bytes, true) is :failed(reason) {
+    fail io.error(path, reason)
+  }
+
   var pauses = 0
   loop {
     match Disk.draft_in_turn(folder, name.bytes, :writable, none) {
@@ -39,5 +44,6 @@ pub fn reserve(path: Path) -> Reservation {
 pub fn Reservation.release(take self) {
   Reservation { draft, folder } = take self
   _ = Disk.unlink(draft)
+  _ = Disk.close(draft)
   _ = take folder  // The folder has to stay open for as long as the draft does.
 }

@@ -170,9 +170,12 @@ pub fn save(name: Str, history: History, seats: Seats) -> Saved {
   _lock = lock_folder(name)
   earlier = read_saved_game(path) else fail io.error(path, :missing)
   if earlier == text.bytes {
+    real_path = io.real_path(path)
+    if real_path.lower_ascii().ends_with(".bak") { check_stays(path, text) }
+
     // A save that failed at its very end may have left these bytes in memory only.
     io.sync(path)
-    io.sync_parent(system.any_path(io.real_path(path)))
+    io.sync_parent(system.any_path(real_path))
     return :without_backup
   }
 
@@ -193,16 +196,31 @@ fn replace_game(name: Str, earlier: [u8], text: Str) -> Bool {
 
   var backup = Backup { name, earlier, older }
 
-  // This refuses a backup that may not be written.
-  reserve(backup.path()).release() catch e { fail NoBackup.failed(e) }
-
+  // This refuses a backup that may not be written. It also keeps other games away from the backup
+  // until it's there to stay or has been taken back, even if the folder couldn't be locked.
+  reservation = reserve(backup.path()) catch e { fail NoBackup.failed(e) }
   is_saved = backup.write_and_save(text) catch e {
-    backup.undo(text) catch _ {}  // If this fails too, the older backup is still in a spare.
+    // If this fails too, the older backup is still in a spare.
+    backup.undo(text, may_be_saved: e is io.Error(error) and error.reason != :changed) catch _ {}
+    reservation.release()
     fail e
   }
 
   backup.remove_spares() catch _ {}  // A spare that's left behind doesn't spoil the save.
+  reservation.release()
   is_saved
+}
+
+// The file may be a backup that another game is about to take back, so this waits for that game.
+fn check_stays(path: Path, text: Str) {
+  // Saving what's there already works even if the file is read-only, or the disk is full.
+  reservation = reserve(path) catch _ { return }
+  check_unchanged(path, text) catch e {
+    reservation.release()
+    fail e
+  }
+
+  reservation.release()
 }
 
 // Returns false if another program takes the name first.
@@ -220,7 +238,7 @@ fn folder_of(name: Str) -> Text {
   if name.cut_last('/') is (folder, some(_)) { "{folder}/" } else { "./" }
 }
 
-// Makes games take turns, so that none comes between another's backup and its save. Returns none
+// Makes games take turns, so that none replaces a file that another has just read. Returns none
 // for a folder that can't be locked, such as one that may be written but not read.
 fn lock_folder(name: Str) -> io.Lock? {
   io.lock(system.any_path(folder_of(name))) catch e {
@@ -266,8 +284,9 @@ fn Backup.path(self) -> Path { system.any_path(backup_name(@name)) }
 
 // Returns false if another program takes the backup's free name first.
 fn Backup.write_and_save(edit self, text: Str) -> Bool {
-  // A game that may not be written is refused before its backup is touched.
+  // The backup isn't touched if the game may not be written, or has been replaced meanwhile.
   reserve(@original()).release()
+  check_unchanged(@original(), @earlier)
 
   is_kept = @write() catch e { fail NoBackup.failed(e) }
   if is_kept {
@@ -318,9 +337,9 @@ fn Backup.write(edit self) -> Bool {
 
 // Puts back what was at the backup's name, after a failure to save `text`. That takes no space and
 // waits for no sync, since the disk may be full or failing.
-fn Backup.undo(self, text: Str) {
+fn Backup.undo(self, text: Str, may_be_saved: Bool) {
   // A save can fail with the new game already in place, and then the earlier one needs its backup.
-  if holds(@original(), text) { return }
+  if may_be_saved and holds(@original(), text) { return }
 
   // The bytes show a write that came too soon to change the file's date.
   path = @path()

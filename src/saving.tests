@@ -339,6 +339,19 @@ test "saving what's there already needs no room" with scenarios {
   })
 }
 
+test "saving what's there already needs no right to write" with scenarios {
+  with_game(() => {
+    name = each("g", "g.bak")
+    write_file(name, no_moves)
+    is_folder = each(true, false)
+    main_host().run_function(() => {
+      if is_folder { file_details.chmod(".", 0o555) } else { file_details.chmod("./{name}", 0o444) }
+    })
+
+    expect answer_to_save(name) == "Saved to {name}." and all_files() == [(name, no_moves)]
+  })
+}
+
 test "whichever one call fails, both files change or neither does"
     with Fs, Disk, FileInfo, FileControl = FakeDisk.new() {
   write_earlier_games()
@@ -487,6 +500,17 @@ test "a failed save leaves whatever another program has put at either name" with
     }
 
     if contents == "milk" { expect read_file("g.bak") == contents }
+  })
+}
+
+test "a save that fails takes its backup back, even if another has written the same game"
+    with scenarios {
+  with_game(() => {
+    write_file("g", game_file(2))
+    write_file("g.bak", game_file(1))
+    answer = save_during(() => overwrite("g", game_file(3))) else return
+    expect all_files()
+      == [("g", game_file(3)), ("g.bak", game_file(if answer == backed_up { 2 } else { 1 }))]
   })
 }
 

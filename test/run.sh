@@ -92,3 +92,27 @@ printf '%s\n' "save $name" 'seed c4' "save $name" 'seed h4' "save $name" "save $
 expect_text "Couldn't save to $name.bak: its earlier game can't be kept."
 [ "$(tail -n 1 "$name")" = 'seed k6' ]
 [ "$(tail -n 1 "$name.bak")" = 'seed e4' ]
+
+# Two games save at once in a folder that can't be listed, and so can't be locked. Root has to give
+# up its right to ignore that.
+as_player=
+if [ "$(id -u)" = 0 ] && setpriv --bounding-set=-all true 2> /dev/null; then
+  as_player='setpriv --bounding-set=-all --inh-caps=-all'
+fi
+for _ in $(seq 10); do
+  mkdir box
+  for pouch in 1 2; do echo 'save box/g' | "$PROGRAM" --pouch $pouch > out; done
+  chmod 300 box
+  echo 'save box/g' | $as_player "$PROGRAM" --pouch 3 > third &
+  echo 'save box/g' | $as_player "$PROGRAM" --pouch 4 > fourth
+  wait
+  chmod 700 box
+  saved=$(grep -l '^Saved to' third fourth | tr -d '\n')
+  pouches=$(sed -n 's/^warmer pouch //p' box/g box/g.bak | tr -d '\n')
+  case "$saved $pouches $(ls -A box | tr '\n' ' ')" in
+    'third 32 g g.bak ' | 'fourth 42 g g.bak ') ;;
+    'thirdfourth 34 g g.bak ' | 'thirdfourth 43 g g.bak ') ;;
+    *) echo "'$saved' saved, and left pouches $pouches in: $(ls -A box)"; exit 1 ;;
+  esac
+  rm -r box
+done
