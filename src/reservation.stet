@@ -15,6 +15,13 @@ pub unique type Reservation { draft: OpenFile, folder: OpenFile } must finish
 // Waits until nobody else has the file reserved. It fails wherever a save of the file would be
 // refused at its start, as for a read-only file or folder. Like a save, it follows a link.
 pub fn reserve(path: Path) -> Reservation {
+  claim never uses files except [
+    files.read,
+    Disk.draft_in_turn,
+    FileControl.check_write_access_in,
+    FileInfo.open_parent,
+  ]
+
   target = file_details.resolve_link(path) catch e { fail io.error(path, e.reason) }
   name = target.name() else fail io.error(path, :is_folder)
   folder = match FileInfo.open_parent(target, :manage) {
@@ -42,6 +49,8 @@ pub fn reserve(path: Path) -> Reservation {
 
 // If the draft can't be removed, it's left like one after a crash, which the next save removes.
 pub fn Reservation.release(take self) {
+  claim never uses files except [Disk.close, Disk.unlink]
+
   Reservation { draft, folder } = take self
   _ = Disk.unlink(draft)
   _ = Disk.close(draft)

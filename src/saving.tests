@@ -379,6 +379,8 @@ test "a kill, a power cut or a failing disk loses no game until the new one is s
     older = read_file("g")
     _ = output_of("--pouch 2", ["save g"])
     earlier = read_file("g")
+    supports_swaps = each(true, false)
+    main_host().edit_disk((edit disk) => disk.supports_swaps = supports_swaps)
     var output = ""
     simulate(() => { output = run_command("--pouch 7", input: "save g\n").stdout })
 
