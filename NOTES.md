@@ -1,10 +1,5 @@
 # Notes
 
-## Open questions
-- **Should a save go ahead when its backup can't be made?** The ticket doesn't say. It's refused, and
-  both files stay as they were, since going on would lose the earlier game. That covers a NAME.bak
-  that isn't a saved game (rule 10), is read-only or is too long a name. Another name still works.
-
 ## Rules that must always hold
 1. Each cell goes to the crystal that reaches it first, and an exact tie stays neutral.
 2. Crystals never cross a wall.
@@ -59,6 +54,8 @@
 - A saved game's name is any path, taken as typed: `~` and quotes mean nothing special, and no
   folder is made. `save` refuses an empty file, a folder, a pipe, a device and a link to nothing.
 - `save` may write outside the working folder.
+- A save whose backup can't be made is refused, and both files stay as they were. That covers a
+  NAME.bak that isn't a saved game, is read-only or is too long a name. Another name still works.
 - A save that needs a backup is refused if NAME.bak is a symbolic link, or NAME is one that leads to
   NAME.bak. Any other link at NAME is followed, and the backup goes beside the link.
 - A save that needs no backup doesn't look at NAME.bak. "Just what would be written" goes by bytes,

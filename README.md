@@ -137,17 +137,20 @@ For going back over a game, where the standing moves are those that haven't been
   click that it missed is the one that `compare` ranks first.
 
 For saving:
-- Only the code for `save` changes a file. It writes only to a free name, or over a saved game.
-- It replaces NAME only with different bytes, and only after copying NAME's very bytes to NAME.bak.
+- Only the code for `save` changes a file. It writes only to a free name, or over a file that it has
+  seen to be a saved game. Telling a saved game from another file is only tested.
+- It replaces NAME only with different bytes, and only after moving a copy of NAME's very bytes to
+  NAME.bak. That copy is created with NAME's permissions.
 - A save that reports a backup has made that copy, and then replaced NAME. One that succeeds without
-  a backup has replaced and removed nothing.
-- Otherwise it removes or replaces only its own temporary file and, after a write has failed, a
-  saved game at NAME.bak. That may be one that another program has just put there (see REVIEWS.md).
+  a backup has replaced and removed nothing but its own temporary files.
+- Otherwise it moves or removes only its own temporary files, apart from taking a backup back. It
+  does that only after it has failed, and has seen that NAME.bak is still a file that it made.
 
 Those proofs limit what a save may do, and don't say how it ends. So it's only tested that NAME ends
 up with the game in play, that NAME.bak still holds the earlier game, that a failed save puts the
-older backup back, and that no other file is moved. The proofs also rely on Stet's library to write
-all or nothing, and to refuse a file that has changed since it was read.
+older backup back, that a refused one touches neither file, and that games keep out of each other's
+way. The proofs also rely on Stet's library to write all or nothing, to copy permissions, and to
+refuse a game that has changed since it was read.
 
 For the program around the game:
 - A person is only asked on a human seat's turn, or after the score if either seat is human. The
@@ -175,7 +178,9 @@ never crashes. It does crash if its output can't be written.
   Generated runs of moves, undos, saves and loads are compared with a plain list of moves.
 - That a save leaves the earlier game or the new one, whole, and doesn't lose the older backup
   before the new game is in place. It's tried with a full or failing disk, read-only files, links,
-  a kill, a power cut and a second game that saves at the same time.
+  a kill and a power cut.
+- That a save doesn't undo what others save meanwhile. A second game or another program writes before
+  each of its steps. Where there's no lock, three saves at once are compared with one at a time.
 - That typing `undo`, `moves` or `save` does what it says, and what's answered after the score.
 - The wording of what's printed, including the prompts, which reason a refusal gives, and `try`.
   Every possible lead is read back from the words for it, and the moves that a prompt offers are

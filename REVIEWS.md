@@ -1,4 +1,6 @@
 # Reviews
+Each review is of the commit that it names. The three bugs below have since been fixed, and README.md
+and NOTES.md give today's rules.
 
 ## 2027-01-07, of 1f130ec
 One bug, which needs two programs to write within the same few milliseconds. I found no wrong score,
