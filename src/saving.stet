@@ -85,6 +85,10 @@ spec fn is_own_file(path: Path) -> Bool {
     and any io.stat(spare) returned some(made) { is_spare(spare) and made == found }
 }
 
+spec fn has_moved_spare() -> Bool {
+  io.rename_new returned _ or io.swap returned true or io.rename returned _
+}
+
 spec fn has_failed() -> Bool { Backup.write_and_save failed _ }
 
 pub fn save(name: Str, history: History, seats: Seats) -> Saved {
@@ -150,10 +154,10 @@ pub fn save(name: Str, history: History, seats: Seats) -> Saved {
 
   // It takes back only a backup that it made itself, and only once it has failed.
   claim before io.rename(_, to, _) {
-    if has_failed() { is_own_file(to) }
+    if has_failed() { is_own_file(to) } else { not has_moved_spare() }
   }
 
-  claim before io.swap(_, _, _) { not has_failed() }
+  claim before io.swap(_, _, _) { not has_failed() and not has_moved_spare() }
   claim before io.remove(removed, _) {
     is_spare(removed) or (has_failed() and may_replace(removed, name) and is_own_file(removed))
   }
