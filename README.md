@@ -35,8 +35,12 @@ move isn't legal in its turn, the program says which and why, and exits with 1.
 
 `save` replaces nothing but a saved game. A file counts as one only if it begins with exactly
 "warmer pouch ", and `--load` would accept that whole first line. Later lines don't matter, so a
-damaged game is still backed up. A game that you've edited to begin otherwise, as with a capital W,
-may load, but can't be saved over.
+damaged game is still backed up. A game that you've edited to begin otherwise, as with a capital W
+or the byte-order mark that some editors add, may load, but can't be saved over.
+
+A file that's cut short may load as another game, with no warning. If it ended with `wall e3 e5` and
+is cut after `wall e3`, it loads with a wall of one cell. `--load` holds each line in memory, so a
+large wrong file with no line breaks can use up memory before it's refused.
 
 ### Getting an earlier game back
 When `save g` replaces a saved game, it keeps what g held as g.bak, and says so. To get that game
@@ -48,17 +52,23 @@ Type `save g` there to put it back in g, and the game that was in g becomes the 
 one backup, so the next one takes its place. A save that changes nothing, or takes a free name,
 leaves the backup alone. A backup gets g's permissions. If it can't be made, as when g.bak is
 read-only or some other file of yours, the save says why and changes neither file. Save under another
-name, or move g.bak away.
+name, or move g.bak away. A game that you save as g.bak on purpose is replaced by the next backup of
+g, and the message doesn't say that anything was there.
 
-If a crash or a failing disk cuts a save short, the game that was in g.bak may be left beside it, in
-a file named warmer-spare- and a number. Try loading such a file before you delete it. It may instead
-hold a copy of g, part of a game, or nothing at all.
+If a crash, Ctrl-C or a failing disk cuts a save short, g and g.bak may be the same, and the game
+that was in g.bak may be left beside them, in a file named warmer-spare- and a number. The program
+never mentions such a file, and no later save removes it. Try loading it before you delete it. It
+may instead hold a copy of g, part of a game, or nothing at all.
 
 ### Saving while something else writes
 Games that save at the same moment don't harm each other's saves, even in a folder or on a disk that
 can't be locked. There, one of them may be told that the file has changed, and can save again. If a
 crash cuts a save short on a disk with no locks at all, later saves of that name wait until you
 delete the hidden files there that end in `.saving~`.
+
+A save to a name that's taken waits for as long as another program has the folder locked, as under
+`flock .`. In any folder, it also waits for another save of the same name or its backup. It says so
+on standard error after 10 seconds, but never gives up, and you can't save elsewhere meanwhile.
 
 Other programs, such as `cp`, don't wait for a save, so it checks each file just before replacing it.
 That leaves a gap of an instant between the check and the move, in which their write can be lost:
