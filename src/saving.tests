@@ -461,6 +461,12 @@ fn overwrite(path: Path, contents: Str) {
   main_host().run_function(() => file_changes.create(path).add(contents))
 }
 
+// Writes a new file and renames it to the path, as an editor does.
+fn move_into_place(path: Path, contents: Str) {
+  write_file("new", contents)
+  main_host().run_function(() => io.rename("new", path))
+}
+
 // Has game 3 save to g, and calls `act` in the middle. Returns none if the save ended first.
 fn save_during(act: concurrent fn()) -> Text? {
   (answer, acted) = interrupt(() => answer_to_save("g", 3), act)
@@ -487,13 +493,7 @@ test "a failed save leaves whatever another program has put at either name" with
     contents = each(game_file(1), game_file(2), "milk")
     is_in_place = each(true, false)
     answer = save_during(() => {
-      if is_in_place {
-        overwrite("g.bak", contents)
-      } else {
-        write_file("new", contents)
-        main_host().run_function(() => io.rename("new", "g.bak"))
-      }
-
+      if is_in_place { overwrite("g.bak", contents) } else { move_into_place("g.bak", contents) }
       overwrite("g", game_file(9))  // This makes the save fail, if it has read g.
     }) else return
 
@@ -502,6 +502,73 @@ test "a failed save leaves whatever another program has put at either name" with
     }
 
     if contents == "milk" { expect read_file("g.bak") == contents }
+  })
+}
+
+test "a file that's moved onto the older backup stays, until the very moment of the swap"
+    with scenarios {
+  with_game(() => {
+    write_file("g", game_file(2))
+    write_file("g.bak", game_file(1))
+    (answer, files_then) = interrupt(
+      () => answer_to_save("g", 3),
+      () => {
+        files = all_files()
+        move_into_place("g.bak", "milk")
+        files
+      },
+    )
+
+    if files_then is some(files) and files.has(("g.bak", game_file(1))) {
+      expect all_files() == [("g", game_file(2)), ("g.bak", "milk")]
+
+      // Once it has a file of its own, the save has read the older backup.
+      if files.size > 2 {
+        expect answer
+          == "Couldn't save to g: its earlier game can't be kept. "
+            + "g.bak: it has changed since it was read."
+      }
+    }
+  })
+}
+
+test "a game that changes before the backup is begun leaves the older one unmoved" with scenarios {
+  with_game(() => {
+    write_file("g", game_file(2))
+    write_file("g.bak", game_file(1))
+    older = main_host().run_function(() => {
+      file_details.set_times("g.bak", new_year, new_year)
+      file_details.make_hard_link("g.bak", "keep")
+      look_at("g.bak")
+    })
+
+    game = main_host().run_function(() => {
+      // This holds the save up after it has read both files, and before it has created any.
+      reservation = reserve("g.bak")
+      started = scenarios.start_command("--pouch 3", piped_input: "save g\n")
+      scenarios.wait(1s)
+      write_file("g", game_file(9))
+      reservation.release()
+      started
+    })
+
+    expect game.wait_for_exit(10s) == 0
+    expect game.stdout().contains("\nCouldn't save to g: it has changed since it was read.\n")
+    expect read_file("g") == game_file(9)
+    main_host().run_function(() => {
+      expect look_at("g.bak") == older and io.is_same_file("g.bak", "keep")
+      expect io.list_names(".") == ["data", "g", "g.bak", "keep"]
+    })
+  })
+}
+
+test "a backup that another program has open for writing is still replaced" with scenarios {
+  with_game(() => {
+    write_file("g", game_file(2))
+    write_file("g.bak", game_file(1))
+    _file = main_host().run_function(() => io.open_to_write("g.bak"))
+    expect answer_to_save("g", 3) == backed_up
+    expect all_files() == [("g", game_file(3)), ("g.bak", game_file(2))]
   })
 }
 
