@@ -9,9 +9,9 @@ import ./command { move_text }
 import ./game { Game, Move }
 import ./grid { Cell, cell_name }
 import ./growth { grow }
-import ./helpers { seed }
+import ./helpers { at, seed }
 import ./messages { announcement, hands, help, legend, prompt, score, verdict, wakings }
-import ./picture { draw_pouch, draw_stages }
+import ./picture { draw_outcome, draw_pouch, draw_stages }
 import ./pouch { Player, Pouch }
 
 pub const last_prompt = "The game is over: undo, moves, save or quit?\n"
@@ -219,6 +219,22 @@ test "a click that's tried ends as it does when it's made and passed" (click: Ce
     output = two_people(["seed c4", "seed i3", "try {name}", "click {name}", "pass"])
     tried = (output.cut_text("If nothing more were placed: ").1 else "").lines()[0]
     expect (output.trim_suffix(last_prompt).lines().last() else "").starts_with("{tried} ")
+  })
+}
+
+test "a click can still be tried before the last move" with scenarios {
+  with_game(() => {
+    output = two_people(["seed c4", "seed h4", "click c4", "try h4", "pass", "seed z9"])
+    pouch = Game.new(Pouch.creased(7)).after(seed("c4")).after(seed("h4")).pouch
+    question = "O, your last move before the click at c4: seed, wall or pass?\n"
+    expect after(output, question).starts_with(
+      "\n{draw_outcome(pouch, at("h4"), grow(pouch, at("h4")))}\n\n"
+        + "If nothing more were placed: X 25, O 44, tied 0.\n{question}O passes.\n"
+    )
+
+    mistake = "A cell is a letter from a to k and a number from 1 to 7, as in c4.\n"
+    expect after(output, "X 39, O 30, tied 0. X wins by 9 cells.\n")
+      == "{last_prompt}{mistake}{last_prompt}"
   })
 }
 

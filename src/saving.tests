@@ -110,6 +110,61 @@ test "a backup has the whole name, and keeps the earlier game's spelling" with s
   })
 }
 
+test "the same moves in another spelling, or with other seats, are backed up" with scenarios {
+  with_game(() => {
+    as_typed = "warmer pouch 7\nx human\no human\nw e6 e4\n"
+    as_saved = "warmer pouch 7\nx human\no human\nwall e4 e6\n"
+    write_file("g", as_typed)
+    expect output_of("--load g", ["save g", "save g"])
+      .contains("O, your move?\n{backed_up}\nO, your move?\nSaved to g.\nO, your move?\n")
+    expect all_files() == [("g", as_saved), ("g.bak", as_typed)]
+
+    expect output_of("--load g -x expert", ["save g"]).contains("\n{backed_up}\n")
+    expect all_files() == [("g", as_saved.replace("x human", "x expert")), ("g.bak", as_saved)]
+  })
+}
+
+test "a save leaves the spares that earlier ones left behind" with scenarios {
+  with_game(() => {
+    write_file("g", game_file(2))
+    write_file("g.bak", game_file(1))
+    write_file("warmer-spare-5", game_file(9))
+    write_file("warmer-spare-6", "")
+    expect answer_to_save("g", 3) == backed_up
+    expect all_files() == [
+      ("g", game_file(3)),
+      ("g.bak", game_file(2)),
+      ("warmer-spare-5", game_file(9)),
+      ("warmer-spare-6", ""),
+    ]
+  })
+}
+
+test "a name is taken as typed, and a link to nothing isn't a free name" with scenarios {
+  with_game(() => {
+    main_host().run_function(() => file_details.make_symlink("nothing", "g"))
+    expect answer_to_save(`"a b"`) == `Saved to "a b".`
+    expect read_file(`"a b"`) == game_file(7)
+    expect answer_to_save("~/g") == "Couldn't save to ~/g: no such file or folder."
+    expect answer_to_save("g") == "Couldn't save to g: it already exists."
+    main_host().run_function(() => {
+      expect io.stat_no_follow("g")?.kind == :link and io.stat("g") is none
+      expect io.list_names(".") == [`"a b"`, "data", "g"]
+    })
+  })
+}
+
+test "a game with a byte-order mark loads, but can't be saved over" with scenarios {
+  with_game(() => {
+    marked = "\u{feff}{game_file(7)}"
+    write_file("g", marked)
+    said = after(output_of("--load g", ["save g", "save h"]), "\nLoaded 0 moves from g.\n")
+    expect said.contains("\ng isn't a saved game, so it can't be replaced.\n")
+    expect said.contains("\nSaved to h.\n")
+    expect all_files() == [("g", marked), ("h", game_file(7))]
+  })
+}
+
 test "a backup has the very bytes of a damaged game" (rest: List<u8>) with scenarios {
   with_game(() => {
     earlier = concat(["warmer pouch 7\n", rest, "?"])
