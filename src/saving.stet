@@ -1,4 +1,14 @@
-// Writes a game to a file, and keeps the game that it replaces.
+// Writes a game to a file, and keeps the game that it replaces. `save` has the steps in order.
+//
+// Two things keep games that save at once from harming each other's files:
+// - The folder's lock has them take turns, from reading the earlier game until the save ends. So
+//   each works from what the one before it left, and all can succeed. But not every folder can be
+//   locked, and through a link, games that lock different folders can reach the same file.
+// - The reservation of NAME.bak works everywhere, and keeps other games off a backup until it's
+//   there to stay or has been taken back. It's only made once both files have been read, so where
+//   the lock didn't help, a save may find that one has changed, and fail.
+//
+// Other programs heed neither, so each file is also checked just before it's replaced.
 import file_changes { Snapshot }
 import io
 import system
@@ -8,27 +18,13 @@ import ./loading { parse_pouch_line }
 import ./reservation { Reservation, reserve }
 import ./seats { Seats }
 
+part backup
+
 const signature = "warmer pouch "
 
 pub data NotASavedGame {}
 
-// Why the earlier game couldn't be kept.
-pub type NoBackup = not_a_saved_game | link | failed(io.Error)
-
 pub type Saved = without_backup | with_backup
-
-// The backup of `earlier`, which is what the name holds.
-type Backup {
-  name: Text,
-  earlier: List<u8>,
-  older: List<u8>?,  // The backup that this one takes the place of.
-  // The temporary files so far. Once the backup is in place, the last one holds `older`.
-  spares: List<Path> = [],
-  // Tells the file that this save wrote from another program's, even one with the same bytes.
-  written: io.Stat? = none,
-}
-
-pub fn backup_name(name: Str) -> Text { "{name}.bak" }
 
 fn saved_text(history: History, seats: Seats) -> Text {
   var text = "{signature}{history.pouch_number}\nx {seats.x.name}\no {seats.o.name}\n"
@@ -50,7 +46,7 @@ spec fn is_spare(path: Path) -> Bool {
 }
 
 // Says whether the path is a spare with just these bytes, and with the name's permissions.
-spec fn is_draft(path: Path, earlier: [u8], name: Str) -> Bool {
+spec fn is_copy_of_game(path: Path, earlier: [u8], name: Str) -> Bool {
   any io.stage(like, written, at, _) returned _ {
     at.bytes == path.bytes and written == earlier and is_named(like, name)
   }
@@ -59,13 +55,13 @@ spec fn is_draft(path: Path, earlier: [u8], name: Str) -> Bool {
 // Says whether such a spare has become the name's backup.
 spec fn was_kept(earlier: [u8], name: Str) -> Bool {
   (any io.rename_new(from, to, _) returned _ {
-    is_backup(to, name) and is_draft(from, earlier, name)
+    is_backup(to, name) and is_copy_of_game(from, earlier, name)
   })
     or (any io.swap(from, to, _) returned true {
-      is_backup(to, name) and is_draft(from, earlier, name)
+      is_backup(to, name) and is_copy_of_game(from, earlier, name)
     })
     or (any io.rename(from, to, _) returned _ {
-      is_backup(to, name) and is_draft(from, earlier, name)
+      is_backup(to, name) and is_copy_of_game(from, earlier, name)
     })
 }
 
@@ -89,7 +85,11 @@ spec fn has_moved_spare() -> Bool {
   io.rename_new returned _ or io.swap returned true or io.rename returned _
 }
 
-spec fn has_failed() -> Bool { Backup.write_and_save failed _ }
+spec fn has_failed() -> Bool {
+  check_replaceable failed _
+    or Backup.put_in_place failed _
+    or Snapshot.replace_if_unchanged failed _
+}
 
 pub fn save(name: Str, history: History, seats: Seats) -> Saved {
   // It either takes a free name, or replaces the very bytes that it has seen to be a saved game.
@@ -174,57 +174,19 @@ pub fn save(name: Str, history: History, seats: Seats) -> Saved {
   _lock = lock_folder(name)
   earlier = read_saved_game(path) else fail io.error(path, :missing)
   if earlier == text.bytes {
-    real_path = io.real_path(path)
-    if real_path.lower_ascii().ends_with(".bak") { check_stays(path, text) }
-
-    // A save that failed at its very end may have left these bytes in memory only.
-    io.sync(path)
-    io.sync_parent(system.any_path(real_path))
+    confirm_already_saved(path, text)
     return :without_backup
   }
 
-  // If another program takes the backup's free name, that counts as if it had been taken already.
-  while not replace_game(name, earlier, text) {}
+  backup = back_up(name, earlier)
+  Snapshot { bytes: earlier }.replace_if_unchanged(path, text) catch e {
+    // This can fail with the new game already in place, and then the earlier one needs its backup.
+    if may_have_saved(path, text, e) { backup.abandon() } else { backup.take_back() }
+    fail e
+  }
+
+  backup.finish()
   :with_backup
-}
-
-// Returns false, and has changed nothing, if another program takes the backup's free name first.
-fn replace_game(name: Str, earlier: [u8], text: Str) -> Bool {
-  older = read_older_backup(name) catch e {
-    fail match e {
-      NoBackup(reason) => reason
-      NotASavedGame(_) => NoBackup.not_a_saved_game
-      io.Error(error) => NoBackup.failed(error)
-    }
-  }
-
-  var backup = Backup { name, earlier, older }
-
-  // This refuses a backup that may not be written. It also keeps other games away from the backup
-  // until it's there to stay or has been taken back, even if the folder couldn't be locked.
-  reservation = reserve(backup.path()) catch e { fail NoBackup.failed(e) }
-  is_saved = backup.write_and_save(text) catch e {
-    // If this fails too, the older backup is still in a spare.
-    backup.undo(text, may_be_saved: e is io.Error(error) and error.reason != :changed) catch _ {}
-    reservation.release()
-    fail e
-  }
-
-  backup.remove_spares() catch _ {}  // A spare that's left behind doesn't spoil the save.
-  reservation.release()
-  is_saved
-}
-
-// The file may be a backup that another game is about to take back, so this waits for that game.
-fn check_stays(path: Path, text: Str) {
-  // Saving what's there already works even if the file is read-only, or the disk is full.
-  reservation = reserve(path) catch _ { return }
-  check_unchanged(path, text) catch e {
-    reservation.release()
-    fail e
-  }
-
-  reservation.release()
 }
 
 // Returns false if another program takes the name first.
@@ -237,13 +199,28 @@ fn take_name(path: Path, text: Str) -> Bool {
   true
 }
 
+// Makes sure that a file which already holds the text will go on holding it.
+fn confirm_already_saved(path: Path, text: Str) {
+  real_path = io.real_path(path)
+  if may_be_backup(real_path) { check_not_taken_back(path, text) }
+
+  // A save that failed at its very end may have left these bytes in memory only.
+  io.sync(path)
+  io.sync_parent(system.any_path(real_path))
+}
+
+// Says whether the new game may be in place, though writing it failed. After `:changed` it isn't,
+// even if another program has written the very same game.
+fn may_have_saved(path: Path, text: Str, failure: io.Error) -> Bool {
+  failure.reason != :changed and (holds(path, text) catch _ { true })
+}
+
 // The result ends with a slash.
 fn folder_of(name: Str) -> Text {
   if name.cut_last('/') is (folder, some(_)) { "{folder}/" } else { "./" }
 }
 
-// Makes games take turns, so that none replaces a file that another has just read. Returns none
-// for a folder that can't be locked, such as one that may be written but not read.
+// Returns none for a folder that can't be locked, such as one that may be written but not read.
 fn lock_folder(name: Str) -> io.Lock? {
   io.lock(system.any_path(folder_of(name))) catch e {
     if e.reason is :denied | :unsupported { return none }
@@ -268,98 +245,6 @@ fn read_saved_game(path: Path) -> List<u8>? {
   bytes = io.read(path)
   if not is_saved_game(bytes) { fail NotASavedGame {} }
   bytes
-}
-
-fn read_older_backup(name: Str) -> List<u8>? {
-  path = system.any_path(backup_name(name))
-
-  // Through a link, the backup would replace a game that wasn't named, or be replaced itself.
-  stat = try io.stat_no_follow(path)
-  if stat.kind == :link or io.real_path(system.any_path(name)) == io.real_path(path) {
-    fail NoBackup.link
-  }
-
-  read_saved_game(path)
-}
-
-fn Backup.original(self) -> Path { system.any_path(@name) }
-
-fn Backup.path(self) -> Path { system.any_path(backup_name(@name)) }
-
-// Returns false if another program takes the backup's free name first.
-fn Backup.write_and_save(edit self, text: Str) -> Bool {
-  // The backup isn't touched if the game may not be written, or has been replaced meanwhile.
-  reserve(@original()).release()
-  check_unchanged(@original(), @earlier)
-
-  is_kept = @write() catch e { fail NoBackup.failed(e) }
-  if is_kept {
-    Snapshot { bytes: @earlier }.replace_if_unchanged(@original(), text)
-  }
-
-  is_kept
-}
-
-// Writes a temporary file, with the permissions of `like`. Its name isn't made from the game's,
-// which may already be as long as a name can be.
-fn Backup.add_spare(edit self, like: Path, bytes: [u8]) -> Path {
-  spare = system.any_path("{folder_of(@name)}warmer-spare-{Random.below(1_000_000_000)}")
-  io.stage(like, bytes, at: spare)
-  @spares.push(spare)
-  spare
-}
-
-// Returns false if another program takes the backup's free name first.
-fn Backup.write(edit self) -> Bool {
-  path = @path()
-  draft = @add_spare(@original(), copy @earlier)
-  @written = io.stat(draft)
-  older = copy @older else {
-    io.rename_new(draft, path) catch e {
-      if e.reason == :exists and io.stat_no_follow(path) is not none { return false }
-      fail e
-    }
-
-    return true
-  }
-
-  // A swap keeps the older backup's own file, with its date and its links, in case it has to go
-  // back. The syncs come last, so that nothing slow lies between a check and the move.
-  check_unchanged(path, older)
-  if io.swap(draft, path, durable: false) catch io.Error { reason: :busy, .. } { false } {
-    check_unchanged(draft, older)
-  } else {
-    _ = @add_spare(path, older)
-    check_unchanged(path, older)
-    io.rename(draft, path, durable: false)
-  }
-
-  io.sync(path)
-  io.sync_parent(path)
-  true
-}
-
-// Puts back what was at the backup's name, after a failure to save `text`. That takes no space and
-// waits for no sync, since the disk may be full or failing.
-fn Backup.undo(self, text: Str, may_be_saved: Bool) {
-  // A save can fail with the new game already in place, and then the earlier one needs its backup.
-  if may_be_saved and holds(@original(), text) { return }
-
-  // The bytes show a write that came too soon to change the file's date.
-  path = @path()
-  if @written is not none and io.stat_no_follow(path) == @written and holds(path, @earlier) {
-    if @older is none {
-      io.remove(path)
-    } else {
-      io.rename(@spares[@spares.size - 1], path, durable: false)
-    }
-  }
-
-  @remove_spares()
-}
-
-fn Backup.remove_spares(self) {
-  for spare in @spares { io.remove(spare) }
 }
 
 fn holds(path: Path, bytes: [u8]) -> Bool { file_changes.snapshot(path).bytes == bytes }
