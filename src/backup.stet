@@ -30,7 +30,7 @@ fn may_be_backup(name: Str) -> Bool { name.lower_ascii().ends_with(backup_suffix
 // Returns a backup that's in place, but can still be taken back.
 fn back_up(name: Str, earlier: [u8]) -> Backup {
   loop {
-    invariant not has_moved_spare()
+    invariant not has_failed() and not has_moved_spare()
 
     older = read_older_backup(name) catch e {
       fail match e {

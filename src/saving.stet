@@ -18,7 +18,7 @@ import ./loading { parse_pouch_line }
 import ./reservation { Reservation, reserve }
 import ./seats { Seats }
 
-part backup
+part backup, saving_rules
 
 const signature = "warmer pouch "
 
@@ -37,62 +37,7 @@ fn is_saved_game(bytes: [u8]) -> Bool {
   bytes.starts_with(signature) and parse_pouch_line(bytes.cut('\n').0.utf8_lossy()) is not none
 }
 
-spec fn is_named(path: Path, name: Str) -> Bool { path.bytes == system.any_path(name).bytes }
-
-spec fn is_backup(path: Path, name: Str) -> Bool { is_named(path, "{name}.bak") }
-
-spec fn is_spare(path: Path) -> Bool {
-  any io.stage(_, _, staged, _) returned _ { staged.bytes == path.bytes }
-}
-
-// Says whether the path is a spare with just these bytes, and with the name's permissions.
-spec fn is_copy_of_game(path: Path, earlier: [u8], name: Str) -> Bool {
-  any io.stage(like, written, at, _) returned _ {
-    at.bytes == path.bytes and written == earlier and is_named(like, name)
-  }
-}
-
-// Says whether such a spare has become the name's backup.
-spec fn was_kept(earlier: [u8], name: Str) -> Bool {
-  (any io.rename_new(from, to, _) returned _ {
-    is_backup(to, name) and is_copy_of_game(from, earlier, name)
-  })
-    or (any io.swap(from, to, _) returned true {
-      is_backup(to, name) and is_copy_of_game(from, earlier, name)
-    })
-    or (any io.rename(from, to, _) returned _ {
-      is_backup(to, name) and is_copy_of_game(from, earlier, name)
-    })
-}
-
-// Says whether the path is the name's backup, was the last file to be read, and was a saved game.
-spec fn may_replace(path: Path, name: Str) -> Bool {
-  is_backup(path, name)
-    and last file_changes.snapshot(from, _) returned seen
-    and from.bytes == path.bytes
-    and seen.bytes is some(bytes)
-    and is_saved_game(bytes)
-}
-
-// Says whether the path was seen to be one of this save's own files, unchanged.
-spec fn is_own_file(path: Path) -> Bool {
-  last io.stat_no_follow(looked_at) returned some(found)
-    and looked_at.bytes == path.bytes
-    and any io.stat(spare) returned some(made) { is_spare(spare) and made == found }
-}
-
-spec fn has_moved_spare() -> Bool {
-  io.rename_new returned _ or io.swap returned true or io.rename returned _
-}
-
-spec fn has_failed() -> Bool {
-  check_replaceable failed _
-    or Backup.put_in_place failed _
-    or Snapshot.replace_if_unchanged failed _
-}
-
 pub fn save(name: Str, history: History, seats: Seats) -> Saved {
-  // It either takes a free name, or replaces the very bytes that it has seen to be a saved game.
   claim never uses files except [
     files.read,
     io.lock,
@@ -108,63 +53,15 @@ pub fn save(name: Str, history: History, seats: Seats) -> Saved {
     Reservation.release,
     Snapshot.replace_if_unchanged,
   ]
-  claim before Snapshot.replace_if_unchanged(seen, _, _, _) {
-    if seen.bytes is some(bytes) { bytes.starts_with("warmer pouch ") and is_saved_game(bytes) }
-  }
 
-  // It reports a backup only once it has written the game over the very bytes that it kept.
-  claim if succeeds and result == :with_backup {
-    any Snapshot.replace_if_unchanged(seen, to, written, _) returned _ {
-      is_named(to, name)
-        and (any saved_text(saved, seated) returned text {
-          saved == history and seated == seats and written == text.bytes
-        })
-        and seen.bytes is some(earlier)
-        and was_kept(earlier, name)
-    }
-  }
-
-  // It replaces a game only once it has kept it.
-  claim before Snapshot.replace_if_unchanged(seen, to, written, _) {
-    is_named(to, name)
-      and seen.bytes is some(earlier)
-      and earlier != written
-      and was_kept(earlier, name)
-  }
-
-  // Every file that it makes has the permissions of the one whose bytes it holds, from the start.
-  claim before io.stage(like, written, _, _) {
-    any read_saved_game(from) returned some(bytes) { from.bytes == like.bytes and bytes == written }
-  }
-
-  // A save that reports no backup has made none.
-  claim if succeeds and result == :without_backup {
-    io.stage never called
-      and io.rename never called
-      and io.rename_new never called
-      and io.swap never called
-      and io.remove never called
-      and Snapshot.replace_if_unchanged never called
-  }
-
-  // It moves only its own spares, and only to the backup's name, if that's free or a saved game.
-  claim before io.rename_new(from, to, _) { is_spare(from) and is_backup(to, name) }
-  claim before io.swap(from, to, _) { is_spare(from) and may_replace(to, name) }
-  claim before io.rename(from, to, _) { is_spare(from) and may_replace(to, name) }
-
-  // It takes back only a backup that it made itself, and only once it has failed.
-  claim before io.rename(_, to, _) {
-    if has_failed() { is_own_file(to) } else { not has_moved_spare() }
-  }
-
-  claim before io.swap(_, _, _) { not has_failed() and not has_moved_spare() }
-  claim before io.remove(removed, _) {
-    is_spare(removed) or (has_failed() and may_replace(removed, name) and is_own_file(removed))
-  }
-
-  claim if succeeds {
-    not has_failed() and Snapshot.replace_if_unchanged never failed
-  }
+  // The calls above that could harm a file each have one rule, which is in saving_rules.stet.
+  claim before Snapshot.replace_if_unchanged(seen, to, new, _) { may_replace(seen, to, new, name) }
+  claim before io.stage(like, written, _, _) { may_stage(like, written) }
+  claim before io.rename_new(from, to, _) { may_rename_new(from, to, name) }
+  claim before io.swap(from, to, _) { may_swap(from, to, name) }
+  claim before io.rename(from, to, _) { may_rename(from, to, name) }
+  claim before io.remove(removed, _) { may_remove(removed, name) }
+  claim if succeeds { may_report(result, name, history, seats) }
 
   // The player typed the name, so it may lead anywhere that one after --load can.
   path = system.any_path(name)
