@@ -1,5 +1,8 @@
+// What the tests of several modules share.
+import server/scenarios { run_command }
 import ./game { Game, Move, Wall }
 import ./grid { Cell, cell_count, parse_cell, width }
+import ./main
 import ./pouch { Player, Pouch }
 
 pub fn at(name: Str) -> Cell { parse_cell(name) else panic("there's no cell {name}") }
@@ -58,4 +61,33 @@ pub fn lopsided_game(planter: Player, move_count: Int) -> Game {
   }
 
   game
+}
+
+pub const last_prompt = "The game is over: undo, moves, save or quit?\n"
+
+// Runs a scene in which commands start the real main, on a simulated machine.
+pub fn with_game(scene: fn()) { scenarios.run(main.main, autostart: false, scene) }
+
+// Types the lines into a game that has to end well, and returns what it prints.
+pub fn output_of(options: Str, lines: [Str]) -> Text {
+  run = run_command(options, input: lines.join("\n"))
+  expect run.exit_code == 0 and run.stderr == ""
+  run.stdout
+}
+
+// Plays in pouch 7, which has creases at b3, j5, i6 and i7.
+pub fn two_people(lines: [Str]) -> Text { output_of("--pouch 7 -o human", lines) }
+
+// Returns what's printed after the marker first appears.
+pub fn after(output: Str, marker: Str) -> Text {
+  output.cut_text(marker).1 else panic("{marker} wasn't printed in:\n{output}")
+}
+
+pub fn after_welcome(output: Str) -> Text { after(output, "Type help for the rules.\n") }
+
+// Spells out a saved game's file. "Game 3" in a test is `game_file(3)`, as `--pouch 3` begins it.
+pub fn game_file(pouch: Int, moves: [Str] = [], x: Str = "human", o: Str = "novice") -> Text {
+  var text = "warmer pouch {pouch}\nx {x}\no {o}\n"
+  for move in moves { text.add("{move}\n") }
+  text
 }

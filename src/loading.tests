@@ -1,6 +1,6 @@
 import system { FakeDisk }
 import ./game { Game }
-import ./helpers { click }
+import ./helpers { click, game_file }
 import ./pouch { Pouch }
 import ./saving { save }
 
@@ -62,7 +62,7 @@ test "a damaged file loads or is refused, and no line before the damage is blame
   position: u16,
   new_byte: u8?,
 ) {
-  var bytes = copy "warmer pouch 7\nx human\no novice\nseed c4\nwall e4 e6\nclick c4\npass\n".bytes
+  var bytes = copy game_file(7, ["seed c4", "wall e4 e6", "click c4", "pass"]).bytes
   at = Int(position) % bytes.size
   damaged_line = 1 + bytes[..at].count(byte => byte == '\n')
   if new_byte is some(byte) { bytes[at] = byte } else { bytes.truncate(at) }

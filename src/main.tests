@@ -9,14 +9,12 @@ import ./command { move_text }
 import ./game { Game, Move }
 import ./grid { Cell, cell_name }
 import ./growth { grow }
-import ./helpers { at, seed }
+import ./helpers {
+  after, after_welcome, at, game_file, last_prompt, output_of, seed, two_people, with_game,
+}
 import ./messages { announcement, hands, help, legend, prompt, score, verdict, wakings }
 import ./picture { draw_outcome, draw_pouch, draw_stages }
 import ./pouch { Player, Pouch }
-
-pub const last_prompt = "The game is over: undo, moves, save or quit?\n"
-
-pub fn with_game(scene: fn()) { scenarios.run(main, autostart: false, scene) }
 
 test "a pouch's number decides its creases" with scenarios {
   with_game(() => {
@@ -48,16 +46,6 @@ test "a wrong option exits with 2" with scenarios {
       == 2
   })
 }
-
-// Types the lines into a game that has to end well, and returns what it prints.
-pub fn output_of(options: Str, lines: [Str]) -> Text {
-  run = run_command(options, input: lines.join("\n"))
-  expect run.exit_code == 0 and run.stderr == ""
-  run.stdout
-}
-
-// Plays in pouch 7, which has creases at b3, j5, i6 and i7.
-fn two_people(lines: [Str]) -> Text { output_of("--pouch 7 -o human", lines) }
 
 test "two people play a whole game" with scenarios {
   with_game(() => {
@@ -320,13 +308,6 @@ test "a game between computers is announced and scored as they chose it" with sc
   })
 }
 
-// Returns what's printed after the marker first appears.
-pub fn after(output: Str, marker: Str) -> Text {
-  output.cut_text(marker).1 else panic("{marker} wasn't printed in:\n{output}")
-}
-
-fn after_welcome(output: Str) -> Text { after(output, "Type help for the rules.\n") }
-
 test "undo takes back the computer's answer too, and the game goes on as a fresh one"
     with scenarios {
   with_game(() => {
@@ -471,22 +452,21 @@ test "save writes the pouch, the seats and the standing moves, and uses no turn"
   })
 }
 
-const two_seats = "warmer pouch 7\nx human\no human\n"
-
 test "save replaces an earlier game, even after the score or in another folder" with scenarios {
   with_game(() => {
     name = each("g", "/tmp/g")
     output = two_people(["click c4", "save {name}", "w e6 e4", "save {name}"])
     expect after(output, last_prompt)
       == "Saved to {name}. The earlier game is in {name}.bak.\n{last_prompt}"
-    expect read_file("{name}.bak") == "{two_seats}click c4\n"
-    expect read_file(name) == "{two_seats}click c4\nwall e4 e6\n"
+    expect read_file("{name}.bak") == game_file(7, ["click c4"], o: "human")
+    expect read_file(name) == game_file(7, ["click c4", "wall e4 e6"], o: "human")
   })
 }
 
 test "save leaves any other file alone" with scenarios {
   with_game(() => {
-    contents = each("milk", "", "warmer pouch", "warmer pouches", "Warmer pouch 7", "\n{two_seats}")
+    contents =
+      each("milk", "", "warmer pouch", "warmer pouches", "Warmer pouch 7", "\n{game_file(7)}")
     write_file("list.txt", contents)
     expect two_people(["save list.txt"])
       .contains("list.txt isn't a saved game, so it can't be replaced.\nX, your move?\n")
@@ -512,11 +492,11 @@ test "a save that can't be made says why, and the same player is asked again" wi
 
 test "a full disk leaves the earlier game whole" with scenarios {
   with_game(() => {
-    write_file("g", two_seats)
+    write_file("g", game_file(7, o: "human"))
     main_host().edit_disk((edit disk) => disk.free_bytes = 0)
     output = two_people(["seed c4", "save g", "seed h4"])
     expect output.contains("Couldn't save to g: ") and output.contains("O plants a seed at h4.")
-    expect read_file("g") == two_seats
+    expect read_file("g") == game_file(7, o: "human")
   })
 }
 
@@ -528,14 +508,14 @@ test "a kill, a power cut or a failing disk leaves one game or the other" with s
       output = run_command("--pouch 7 -o human", input: "seed c4\nsave g\n").stdout
     })
 
-    expect read_file("g") == "{two_seats}seed c4\n"
-      or (read_file("g") == two_seats and not output.contains("Saved to g."))
+    expect read_file("g") == game_file(7, ["seed c4"], o: "human")
+      or (read_file("g") == game_file(7, o: "human") and not output.contains("Saved to g."))
   })
 }
 
 test "two games that save to one name act as if one saved after the other" with scenarios {
   with_game(() => {
-    if each(false, true) { write_file("g", two_seats) }
+    if each(false, true) { write_file("g", game_file(7, o: "human")) }
     check_concurrent("--pouch 1", "--pouch 2", first_input: "save g", second_input: "save g")
   })
 }
@@ -551,7 +531,7 @@ test "a file that another program writes during a save isn't replaced" with scen
     )
 
     if operation == 30 { expect written is none }  // So no operation was left out.
-    expect read_file("g") == if written is none { two_seats } else { "milk" }
+    expect read_file("g") == if written is none { game_file(7, o: "human") } else { "milk" }
   })
 }
 
@@ -577,7 +557,7 @@ test "an option replaces a saved seat, and undo and save go by the new one" with
     expect output.contains("O plants a seed at e4.\n")
     expect after(output, "X 25, O 44, tied 0. O wins by 19 cells.\n")
       .starts_with("{last_prompt}O takes back seed e4.\nX takes back click c4.\n\n")
-    expect read_file("h") == "warmer pouch 7\nx human\no novice\nseed c4\nseed h4\n"
+    expect read_file("h") == game_file(7, ["seed c4", "seed h4"])
     expect output_of("--load g -x expert", ["undo"])
       .contains("pass?\nX takes back click c4.\nO takes back seed h4.\n\n")
   })
@@ -586,7 +566,7 @@ test "an option replaces a saved seat, and undo and save go by the new one" with
 test "a finished game loads to its growth and score" with scenarios {
   with_game(() => {
     moves = ["seed c4", "click c4", "pass"]
-    write_file("g", two_seats + moves.join("\n"))
+    write_file("g", game_file(7, moves, o: "human").trim_end())
     ending = "Loaded 3 moves from g.\n{after(two_people(moves), "X passes.\n")}"
     expect after_welcome(output_of("--load g", [])) == ending
 
@@ -599,23 +579,24 @@ test "a file's moves are read as typed ones are, and blank lines are skipped" wi
   with_game(() => {
     write_file("g", "\nWarmer  pouch -7\r\n\nX human\no HUMAN \n \t\n  C  E4\r\n\n")
     expect output_of("--load g", ["save h"]).contains("\nLoaded 1 move from g.\n")
-    expect read_file("h") == "warmer pouch -7\nx human\no human\nclick e4\n"
+    expect read_file("h") == game_file(-7, ["click e4"], o: "human")
   })
 }
 
 test "a bad file exits with 1, and names the reason and the first bad line" with scenarios {
   too_short = "The file ends before it has named the pouch and both seats."
   no_pouch = "line 1: A saved game begins with its pouch's number, as in: warmer pouch 7"
+  header = game_file(7, o: "human")
   cases: List<(Text, Text)> = [
     (
-      "{two_seats}seed c4\n\nseed d5\nundo",
+      "{header}seed c4\n\nseed d5\nundo",
       "line 6: A seed can't touch another seed, even at a corner.",
     ),
-    ("{two_seats}seed c4\nclick c4\npass\nseed h4\n", "line 7: The game is over."),
-    ("{two_seats}seed c4\nundo\n", "line 5: That isn't a move."),
-    ("{two_seats}save g\n", "line 4: That isn't a move."),
-    ("{two_seats}save\n", "line 4: That isn't a move."),
-    ("{two_seats}seed\n", "line 4: Name one cell, as in: seed c4"),
+    ("{header}seed c4\nclick c4\npass\nseed h4\n", "line 7: The game is over."),
+    ("{header}seed c4\nundo\n", "line 5: That isn't a move."),
+    ("{header}save g\n", "line 4: That isn't a move."),
+    ("{header}save\n", "line 4: That isn't a move."),
+    ("{header}seed\n", "line 4: Name one cell, as in: seed c4"),
     ("", too_short),
     ("warmer pouch 7\nx human\n", too_short),
     ("milk", no_pouch),
@@ -650,7 +631,7 @@ test "wherever their game is loaded, two computers go on just as they did" with 
   with_game(() => {
     whole = output_of("--pouch 7 -x novice -o novice", [])
     var game = Game.new(Pouch.creased(7)), rng = random.new(7)
-    var saved = "warmer pouch 7\nx novice\no novice\n"
+    var saved = game_file(7, x: "novice")
     while game.phase is not :over(_) {
       move = choose_move(game, :novice, edit rng)
       saved.add("{move_text(move)}\n")

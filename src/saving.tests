@@ -8,12 +8,11 @@ import unix { Metadata }
 import server/scenarios {
   check_concurrent, main_host, read_file, read_file_bytes, remove_file, run_command, write_file,
 }
+import ./helpers { after, game_file, last_prompt, output_of, with_game }
 import ./loading { BadFile, load }
-import ./main { after, last_prompt, output_of, with_game }
 
-const no_moves = "warmer pouch 7\nx human\no novice\n"
-const two_moves = "{no_moves}seed c4\nseed e4\n"
-const four_moves = "{two_moves}seed h4\nseed k6\n"
+const two_moves = game_file(7, ["seed c4", "seed e4"])
+const four_moves = game_file(7, ["seed c4", "seed e4", "seed h4", "seed k6"])
 const backed_up = "Saved to g. The earlier game is in g.bak."
 
 // Returns each file's name and contents, in order of name.
@@ -28,9 +27,6 @@ fn all_files() -> List<(Text, Text)> {
 
   files.sorted()
 }
-
-// Returns what a new game in this pouch saves.
-fn game_file(pouch: Int) -> Text { "warmer pouch {pouch}\nx human\no novice\n" }
 
 // Returns the answer to a save in a new game, which has to go on with the same turn.
 fn answer_to_save(name: Str, pouch: Int = 7) -> Text {
@@ -92,7 +88,7 @@ test "a save to a name that's free again leaves its backup" with scenarios {
     _ = save_twice()
     remove_file("g")
     expect output_of("--pouch 7", ["seed f4", "save g"]).contains("\nSaved to g.\n")
-    expect all_files() == [("g", "{no_moves}seed f4\nseed d3\n"), ("g.bak", two_moves)]
+    expect all_files() == [("g", game_file(7, ["seed f4", "seed d3"])), ("g.bak", two_moves)]
   })
 }
 
@@ -102,7 +98,7 @@ test "a backup has the whole name, and keeps the earlier game's spelling" with s
     write_file("games/My Game.txt", earlier)
     expect answer_to_save("games/My Game.txt")
       == "Saved to games/My Game.txt. The earlier game is in games/My Game.txt.bak."
-    expect all_files() == [("games/My Game.txt", no_moves), ("games/My Game.txt.bak", earlier)]
+    expect all_files() == [("games/My Game.txt", game_file(7)), ("games/My Game.txt.bak", earlier)]
 
     output = output_of("--load 'games/My Game.txt.bak'", [])
     expect output.starts_with("Who Clicks the Warmer, pouch 12: human (X) against human (O)\n")
@@ -112,8 +108,8 @@ test "a backup has the whole name, and keeps the earlier game's spelling" with s
 
 test "the same moves in another spelling, or with other seats, are backed up" with scenarios {
   with_game(() => {
-    as_typed = "warmer pouch 7\nx human\no human\nw e6 e4\n"
-    as_saved = "warmer pouch 7\nx human\no human\nwall e4 e6\n"
+    as_typed = game_file(7, ["w e6 e4"], o: "human")
+    as_saved = game_file(7, ["wall e4 e6"], o: "human")
     write_file("g", as_typed)
     expect output_of("--load g", ["save g", "save g"])
       .contains("O, your move?\n{backed_up}\nO, your move?\nSaved to g.\nO, your move?\n")
@@ -170,7 +166,7 @@ test "a backup has the very bytes of a damaged game" (rest: List<u8>) with scena
     earlier = concat(["warmer pouch 7\n", rest, "?"])
     write_file("g", earlier)
     expect answer_to_save("g") == backed_up
-    expect read_file_bytes("g.bak") == earlier and read_file("g") == no_moves
+    expect read_file_bytes("g.bak") == earlier and read_file("g") == game_file(7)
   })
 }
 
@@ -210,7 +206,7 @@ test "a game that doesn't load is backed up if its first line is sound" with sce
   })
 }
 
-// Writes no_moves to g, on the test's own disk.
+// Writes game 7 to g, on the test's own disk.
 fn save_new_game() -> Saved { save("g", History.new(7), Seats { x: :human, o: :novice }) }
 
 table Piece | spelling: Str {
@@ -271,7 +267,7 @@ test "a link's backup goes beside the link" with Fs, Disk, FileInfo, FileControl
   io.save("/tmp/real", two_moves)
   file_details.make_symlink("/tmp/real", "g")
   expect save_new_game() == :with_backup
-  expect io.read_text("/tmp/real") == no_moves and io.read_text("g.bak") == two_moves
+  expect io.read_text("/tmp/real") == game_file(7) and io.read_text("g.bak") == two_moves
 }
 
 test "a hard link to the game becomes its backup"
@@ -279,7 +275,7 @@ test "a hard link to the game becomes its backup"
   io.save("g", two_moves)
   file_details.make_hard_link("g", "g.bak")
   expect save_new_game() == :with_backup
-  expect io.read_text("g") == no_moves and io.read_text("g.bak") == two_moves
+  expect io.read_text("g") == game_file(7) and io.read_text("g.bak") == two_moves
 }
 
 test "a new backup is as private as its game"
@@ -299,7 +295,7 @@ test "a backup that replaces another gets its game's mode"
   file_details.chmod("g", mode)
   file_details.chmod("g.bak", older_mode)
   expect save_new_game() == :with_backup
-  expect io.read_text("g") == no_moves and io.read_text("g.bak") == game_file(2)
+  expect io.read_text("g") == game_file(7) and io.read_text("g.bak") == game_file(2)
   expect mode_of("g") == mode and mode_of("g.bak") == mode
 }
 
@@ -372,13 +368,13 @@ test "a save that's denied leaves the backup its date and its link" with scenari
 test "wherever the disk fills up, a failed save leaves every file as it was" with scenarios {
   with_game(() => {
     write_file("g", two_moves)
-    if each(false, true) { write_file("g.bak", no_moves) }
+    if each(false, true) { write_file("g.bak", game_file(7)) }
     files = all_files()
     room = 10 * each(0..=15)
     main_host().edit_disk((edit disk) => disk.free_bytes = room)
     output = output_of("--pouch 7 -o human", ["seed c4", "seed e4", "seed h4", "save g"])
     if output.contains(backed_up) {
-      saved = "warmer pouch 7\nx human\no human\nseed c4\nseed e4\nseed h4\n"
+      saved = game_file(7, ["seed c4", "seed e4", "seed h4"], o: "human")
       expect room > 0 and all_files() == [("g", saved), ("g.bak", two_moves)]
     } else {
       expect room < 150 and output.contains("\nCouldn't save to g: ") and all_files() == files
@@ -388,22 +384,22 @@ test "wherever the disk fills up, a failed save leaves every file as it was" wit
 
 test "saving what's there already needs no room" with scenarios {
   with_game(() => {
-    write_file("g", no_moves)
+    write_file("g", game_file(7))
     main_host().edit_disk((edit disk) => disk.free_bytes = 0)
-    expect answer_to_save("g") == "Saved to g." and all_files() == [("g", no_moves)]
+    expect answer_to_save("g") == "Saved to g." and all_files() == [("g", game_file(7))]
   })
 }
 
 test "saving what's there already needs no right to write" with scenarios {
   with_game(() => {
     name = each("g", "g.bak")
-    write_file(name, no_moves)
+    write_file(name, game_file(7))
     is_folder = each(true, false)
     main_host().run_function(() => {
       if is_folder { file_details.chmod(".", 0o555) } else { file_details.chmod("./{name}", 0o444) }
     })
 
-    expect answer_to_save(name) == "Saved to {name}." and all_files() == [(name, no_moves)]
+    expect answer_to_save(name) == "Saved to {name}." and all_files() == [(name, game_file(7))]
   })
 }
 
@@ -419,7 +415,7 @@ test "whichever one call fails, both files change or neither does"
   Fs.failing_calls = []
 
   if is_saved or Fs.files.get("g") != four_moves.bytes {
-    expect Fs.files.get("g") == no_moves.bytes and Fs.files.get("g.bak") == four_moves.bytes
+    expect Fs.files.get("g") == game_file(7).bytes and Fs.files.get("g.bak") == four_moves.bytes
   } else if Fs.supports_swaps {
     expect look_past_moves("g.bak") == older
   } else {
@@ -440,7 +436,7 @@ test "a kill, a power cut or a failing disk loses no game until the new one is s
     simulate(() => { output = run_command("--pouch 7", input: "save g\n").stdout })
 
     if output.contains(backed_up) or read_file("g") != earlier {
-      expect read_file("g") == no_moves and read_file("g.bak") == earlier
+      expect read_file("g") == game_file(7) and read_file("g.bak") == earlier
     } else {
       expect not output.contains("Saved to")
       expect read_file("g.bak") == older or read_file("g.bak") == earlier
