@@ -1,17 +1,13 @@
-// These tests run the real main on a simulated machine.
+// These test starting a game, playing it and its end, by running the real main on a simulated
+// machine. Whole games that undo, load or save are tested beside the modules that do those.
 import random
-import sim
-import server/scenarios {
-  CommandResult, check_concurrent, main_host, read_file, run_command, write_file,
-}
+import server/scenarios { run_command }
 import ./computer { Skill, choose_move }
 import ./command { move_text }
 import ./game { Game, Move }
 import ./grid { Cell, cell_name }
 import ./growth { grow }
-import ./helpers {
-  after, after_welcome, at, game_file, last_prompt, output_of, seed, two_people, with_game,
-}
+import ./helpers { after, after_welcome, at, last_prompt, output_of, seed, two_people, with_game }
 import ./messages { announcement, hands, help, legend, prompt, score, verdict, wakings }
 import ./picture { draw_outcome, draw_pouch, draw_stages }
 import ./pouch { Player, Pouch }
@@ -308,39 +304,6 @@ test "a game between computers is announced and scored as they chose it" with sc
   })
 }
 
-test "undo takes back the computer's answer too, and the game goes on as a fresh one"
-    with scenarios {
-  with_game(() => {
-    moves = ["seed c4", "seed h4", "click c4"]
-    output = output_of("--pouch 7", ["seed f4", "undo"] + moves)
-    expect output.contains("O plants a seed at d3.\n")
-
-    rest = after(output, "X, your move?\nO takes back seed d3.\nX takes back seed f4.\n")
-    expect rest == after_welcome(output_of("--pouch 7", moves))
-    expect rest.lines().filter(line => line.starts_with("O p"))
-      == ["O plants a seed at e4.", "O plants a seed at k6.", "O pinches a wall from h3 to j3."]
-    expect rest.ends_with("X 35, O 31, tied 0. X wins by 4 cells.\n{last_prompt}")
-  })
-}
-
-test "undo leaves the computer's opening move" with scenarios {
-  with_game(() => {
-    output = output_of("--pouch 7 -x novice -o human", ["undo"])
-    expect output.contains("X plants a seed at c2.\n")
-    expect after(output, "O, your move?\n")
-      == "There's no move to take back.\nO, your move?\nThe game was left unfinished.\n"
-  })
-}
-
-test "two people take back one move at a time, as far as the start" with scenarios {
-  with_game(() => {
-    output = two_people(["seed c4", "w e6 e4", "click c4", "undo", " UNDO ", "undo", "undo"])
-    expect output.lines().filter(line => line.contains("takes back"))
-      == ["X takes back click c4.", "O takes back wall e4 e6.", "X takes back seed c4."]
-    expect after(output, "X takes back seed c4.\n") == after_welcome(two_people(["undo"]))
-  })
-}
-
 // Beats the novice, types the lines, and returns what's printed after the first question about
 // them.
 fn after_score(lines: [Str]) -> Text {
@@ -374,272 +337,6 @@ test "a person in either seat is asked after the score, and two computers aren't
     expect output_of("--pouch 7 -x novice -o human", ["click f4"]).ends_with(last_prompt)
     expect output_of("--pouch 7 -x expert -o expert", ["undo"])
       .ends_with("X 28, O 19, tied 1. X wins by 9 cells.\n")
-  })
-}
-
-// X could have clicked in place of its third seed, and O has used all of its walls.
-const slow_win = ["seed c4", "wall b1", "seed h4", "wall c1", "seed f2", "wall d1", "click c4"]
-
-test "taking back a last wall from an empty hand gains no wall" with scenarios {
-  with_game(() => {
-    output = two_people(slow_win[..] + ["w e6 e4", "undo", "undo", "undo"])
-    said = after(output, last_prompt)
-    expect said.lines().filter(line => line.starts_with("X") or line.starts_with("O")) == [
-      "O takes back wall e4 e6.",
-      "X has 1 seed and 3 walls. O has 4 seeds and 0 walls.",
-      "O, your last move before the click at c4: seed, wall or pass?",
-      "X takes back click c4.",
-      "X has 1 seed and 3 walls. O has 4 seeds and 0 walls.",
-      "X, your move?",
-      "O takes back wall d1.",
-      "X has 1 seed and 3 walls. O has 4 seeds and 1 wall.",
-      "O, your move?",
-    ]
-  })
-}
-
-test "a pass can be taken back, and then the game is unfinished again" with scenarios {
-  with_game(() => {
-    expect after(two_people(["click c4", "pass", "undo"]), "{last_prompt}O takes back pass.\n")
-      == after(two_people(["click c4"]), "X clicks at c4!\n")
-  })
-}
-
-test "moves lists just the standing moves, the computer's too" with scenarios {
-  with_game(() => {
-    expect output_of("--pouch 7", ["seed f4", "undo", "moves"])
-      .contains("X, your move?\nNo moves yet.\nX, your move?\n")
-    expect output_of("--pouch 7 -x novice -o human", ["undo", "moves"])
-      .contains("O, your move?\n1. X seed c2\nO, your move?\n")
-  })
-}
-
-test "moves notes a missed click only once the game is over" with scenarios {
-  with_game(() => {
-    listed = """
-      1. X seed c4
-      2. O wall b1
-      3. X seed h4
-      4. O wall c1
-      5. X seed f2 (missed click a4, 25 ahead)
-      6. O wall d1
-      7. X click c4
-      """
-
-    output = two_people(slow_win[..] + ["moves", "w e6 e4", "moves"])
-    expect output.contains("pass?\n{listed.replace(" (missed click a4, 25 ahead)", "")}\nO, your")
-    expect after(output, "X 63, O 0, tied 0. X wins by 63 cells.\n")
-      == "{last_prompt}{listed}\n8. O wall e4 e6\n{last_prompt}"
-  })
-}
-
-test "O's missed click is the one that compare listed first" with scenarios {
-  with_game(() => {
-    opening = ["seed k2", "seed f4", "seed k6", "seed c4", "wall b1"]
-    output = two_people(opening[..] + ["compare", "wall c1", "click k4", "pass", "moves"])
-    best = after(output, "The best are:\n  ")
-    words = best.words().list()
-    expect output.contains("\n6. O wall c1 (missed click {words[1]}, {words[3]} ahead)\n")
-  })
-}
-
-test "save writes the pouch, the seats and the standing moves, and uses no turn" with scenarios {
-  with_game(() => {
-    output = output_of("--pouch 7", ["seed f4", "undo", "seed c4", "seed h4", "SAVE My Game.txt"])
-    expect output.contains("X, your move?\nSaved to My Game.txt.\nX, your move?\n")
-    expect read_file("My Game.txt")
-      == "warmer pouch 7\nx human\no novice\nseed c4\nseed e4\nseed h4\nseed k6\n"
-  })
-}
-
-test "save replaces an earlier game, even after the score or in another folder" with scenarios {
-  with_game(() => {
-    name = each("g", "/tmp/g")
-    output = two_people(["click c4", "save {name}", "w e6 e4", "save {name}"])
-    expect after(output, last_prompt)
-      == "Saved to {name}. The earlier game is in {name}.bak.\n{last_prompt}"
-    expect read_file("{name}.bak") == game_file(7, ["click c4"], o: "human")
-    expect read_file(name) == game_file(7, ["click c4", "wall e4 e6"], o: "human")
-  })
-}
-
-test "save leaves any other file alone" with scenarios {
-  with_game(() => {
-    contents =
-      each("milk", "", "warmer pouch", "warmer pouches", "Warmer pouch 7", "\n{game_file(7)}")
-    write_file("list.txt", contents)
-    expect two_people(["save list.txt"])
-      .contains("list.txt isn't a saved game, so it can't be replaced.\nX, your move?\n")
-    expect read_file("list.txt") == contents
-  })
-}
-
-test "a save that can't be made says why, and the same player is asked again" with scenarios {
-  with_game(() => {
-    write_file("list.txt", "milk")
-    output = two_people(["seed c4", "save", "save list.txt/g", "save none/g", "save ."])
-    expect after(output, "O, your move?\n").split_text("\nO, your move?\n").list() == [
-      "Name a file, as in: save game.txt",
-      "Couldn't save to list.txt/g: it isn't a folder.",
-      "Couldn't save to none/g: no such file or folder.",
-      ". isn't a saved game, so it can't be replaced.",
-      "The game was left unfinished.\n",
-    ]
-
-    expect read_file("list.txt") == "milk"
-  })
-}
-
-test "a full disk leaves the earlier game whole" with scenarios {
-  with_game(() => {
-    write_file("g", game_file(7, o: "human"))
-    main_host().edit_disk((edit disk) => disk.free_bytes = 0)
-    output = two_people(["seed c4", "save g", "seed h4"])
-    expect output.contains("Couldn't save to g: ") and output.contains("O plants a seed at h4.")
-    expect read_file("g") == game_file(7, o: "human")
-  })
-}
-
-test "a kill, a power cut or a failing disk leaves one game or the other" with scenarios {
-  with_game(() => {
-    _ = two_people(["save g"])
-    var output = ""
-    simulate(() => {
-      output = run_command("--pouch 7 -o human", input: "seed c4\nsave g\n").stdout
-    })
-
-    expect read_file("g") == game_file(7, ["seed c4"], o: "human")
-      or (read_file("g") == game_file(7, o: "human") and not output.contains("Saved to g."))
-  })
-}
-
-test "two games that save to one name act as if one saved after the other" with scenarios {
-  with_game(() => {
-    if each(false, true) { write_file("g", game_file(7, o: "human")) }
-    check_concurrent("--pouch 1", "--pouch 2", first_input: "save g", second_input: "save g")
-  })
-}
-
-test "a file that another program writes during a save isn't replaced" with scenarios {
-  with_game(() => {
-    operation = each(1..=30)
-    (_, written) = sim.pause_at_file_operation(
-      operation,
-      1m,
-      () => two_people(["save g"]),
-      _ => write_file("g", "milk"),
-    )
-
-    if operation == 30 { expect written is none }  // So no operation was left out.
-    expect read_file("g") == if written is none { game_file(7, o: "human") } else { "milk" }
-  })
-}
-
-test "a loaded game goes on where it was saved, and its moves can be undone" with scenarios {
-  with_game(() => {
-    _ = output_of("--pouch 7", ["seed c4", "seed h4", "SAVE My Game.txt"])
-    unsaved = output_of("--pouch 7", ["seed c4", "seed h4", "undo", "seed h4"])
-    output = output_of("--load 'My Game.txt'", ["undo", "seed h4"])
-    expect output.starts_with("Who Clicks the Warmer, pouch 7: human (X) against novice (O)\n")
-    expect after_welcome(output)
-      == "Loaded 4 moves from My Game.txt.\n{after(unsaved, "O plants a seed at k6.\n")}"
-    expect after(output, "O takes back seed k6.\nX takes back seed h4.\n")
-      .contains("O plants a seed at k6.\n")
-  })
-}
-
-test "an option replaces a saved seat, and undo and save go by the new one" with scenarios {
-  with_game(() => {
-    _ = two_people(["seed c4", "seed h4", "click c4", "save g"])
-    expect output_of("--load g", []).contains("O, your last move before the click at c4")
-
-    output = output_of("--load g -o novice", ["undo", "save h"])
-    expect output.contains("O plants a seed at e4.\n")
-    expect after(output, "X 25, O 44, tied 0. O wins by 19 cells.\n")
-      .starts_with("{last_prompt}O takes back seed e4.\nX takes back click c4.\n\n")
-    expect read_file("h") == game_file(7, ["seed c4", "seed h4"])
-    expect output_of("--load g -x expert", ["undo"])
-      .contains("pass?\nX takes back click c4.\nO takes back seed h4.\n\n")
-  })
-}
-
-test "a finished game loads to its growth and score" with scenarios {
-  with_game(() => {
-    moves = ["seed c4", "click c4", "pass"]
-    write_file("g", game_file(7, moves, o: "human").trim_end())
-    ending = "Loaded 3 moves from g.\n{after(two_people(moves), "X passes.\n")}"
-    expect after_welcome(output_of("--load g", [])) == ending
-
-    // No computer would choose O's click, but it's legal.
-    expect after_welcome(output_of("--load g -x novice -o expert", [])) + last_prompt == ending
-  })
-}
-
-test "a file's moves are read as typed ones are, and blank lines are skipped" with scenarios {
-  with_game(() => {
-    write_file("g", "\nWarmer  pouch -7\r\n\nX human\no HUMAN \n \t\n  C  E4\r\n\n")
-    expect output_of("--load g", ["save h"]).contains("\nLoaded 1 move from g.\n")
-    expect read_file("h") == game_file(-7, ["click e4"], o: "human")
-  })
-}
-
-test "a bad file exits with 1, and names the reason and the first bad line" with scenarios {
-  too_short = "The file ends before it has named the pouch and both seats."
-  no_pouch = "line 1: A saved game begins with its pouch's number, as in: warmer pouch 7"
-  header = game_file(7, o: "human")
-  cases: List<(Text, Text)> = [
-    (
-      "{header}seed c4\n\nseed d5\nundo",
-      "line 6: A seed can't touch another seed, even at a corner.",
-    ),
-    ("{header}seed c4\nclick c4\npass\nseed h4\n", "line 7: The game is over."),
-    ("{header}seed c4\nundo\n", "line 5: That isn't a move."),
-    ("{header}save g\n", "line 4: That isn't a move."),
-    ("{header}save\n", "line 4: That isn't a move."),
-    ("{header}seed\n", "line 4: Name one cell, as in: seed c4"),
-    ("", too_short),
-    ("warmer pouch 7\nx human\n", too_short),
-    ("milk", no_pouch),
-    ("warmer pouch 99999999999999999999\n", no_pouch),
-    ("warmer pouch 7\no human\n", "line 2: Say if X is human, novice or expert, as in: x human"),
-    (
-      "warmer pouch 7\nx human\no cat",
-      "line 3: Say if O is human, novice or expert, as in: o human",
-    ),
-  ]
-
-  with_game(() => {
-    for (contents, reason) in cases {
-      write_file("bad", contents)
-      expect run_command("--load bad")
-        == CommandResult { exit_code: 1, stderr: "warmer: bad: {reason}\n" }
-    }
-  })
-}
-
-test "a file that can't be read exits with 1" with scenarios {
-  with_game(() => {
-    expect run_command("--load g")
-      == CommandResult { exit_code: 1, stderr: "warmer: g: no such file or folder\n" }
-    expect run_command("--load /tmp")
-      == CommandResult { exit_code: 1, stderr: "warmer: /tmp: it's a folder\n" }
-  })
-}
-
-test "wherever their game is loaded, two computers go on just as they did" with scenarios {
-  set_time_limit(120s)
-  with_game(() => {
-    whole = output_of("--pouch 7 -x novice -o novice", [])
-    var game = Game.new(Pouch.creased(7)), rng = random.new(7)
-    var saved = game_file(7, x: "novice")
-    while game.phase is not :over(_) {
-      move = choose_move(game, :novice, edit rng)
-      saved.add("{move_text(move)}\n")
-      write_file("g", saved)
-      expect after(output_of("--load g", []), " from g.\n")
-        == after(whole, "{announcement(game.turn, move)}\n")
-      game = game.after(move)
-    }
   })
 }
 

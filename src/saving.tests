@@ -1,4 +1,4 @@
-// These test backups, most of them by running the real main on a simulated machine.
+// These test saving, most of them by running the real main on a simulated machine.
 import file_changes
 import file_details
 import sim
@@ -8,7 +8,7 @@ import unix { Metadata }
 import server/scenarios {
   check_concurrent, main_host, read_file, read_file_bytes, remove_file, run_command, write_file,
 }
-import ./helpers { after, game_file, last_prompt, output_of, with_game }
+import ./helpers { after, game_file, last_prompt, output_of, two_people, with_game }
 import ./loading { BadFile, load }
 
 const two_moves = game_file(7, ["seed c4", "seed e4"])
@@ -38,6 +38,53 @@ fn answer_to_save(name: Str, pouch: Int = 7) -> Text {
 // Leaves four moves in g, and two in g.bak.
 fn save_twice() -> Text {
   output_of("--pouch 7", ["seed c4", "save g", "seed h4", "save g"])
+}
+
+test "save writes the pouch, the seats and the standing moves, and uses no turn" with scenarios {
+  with_game(() => {
+    output = output_of("--pouch 7", ["seed f4", "undo", "seed c4", "seed h4", "SAVE My Game.txt"])
+    expect output.contains("X, your move?\nSaved to My Game.txt.\nX, your move?\n")
+    expect read_file("My Game.txt")
+      == "warmer pouch 7\nx human\no novice\nseed c4\nseed e4\nseed h4\nseed k6\n"
+  })
+}
+
+test "save replaces an earlier game, even after the score or in another folder" with scenarios {
+  with_game(() => {
+    name = each("g", "/tmp/g")
+    output = two_people(["click c4", "save {name}", "w e6 e4", "save {name}"])
+    expect after(output, last_prompt)
+      == "Saved to {name}. The earlier game is in {name}.bak.\n{last_prompt}"
+    expect read_file("{name}.bak") == game_file(7, ["click c4"], o: "human")
+    expect read_file(name) == game_file(7, ["click c4", "wall e4 e6"], o: "human")
+  })
+}
+
+test "save leaves any other file alone" with scenarios {
+  with_game(() => {
+    contents =
+      each("milk", "", "warmer pouch", "warmer pouches", "Warmer pouch 7", "\n{game_file(7)}")
+    write_file("list.txt", contents)
+    expect two_people(["save list.txt"])
+      .contains("list.txt isn't a saved game, so it can't be replaced.\nX, your move?\n")
+    expect read_file("list.txt") == contents
+  })
+}
+
+test "a save that can't be made says why, and the same player is asked again" with scenarios {
+  with_game(() => {
+    write_file("list.txt", "milk")
+    output = two_people(["seed c4", "save", "save list.txt/g", "save none/g", "save ."])
+    expect after(output, "O, your move?\n").split_text("\nO, your move?\n").list() == [
+      "Name a file, as in: save game.txt",
+      "Couldn't save to list.txt/g: it isn't a folder.",
+      "Couldn't save to none/g: no such file or folder.",
+      ". isn't a saved game, so it can't be replaced.",
+      "The game was left unfinished.\n",
+    ]
+
+    expect read_file("list.txt") == "milk"
+  })
 }
 
 test "a save to a free name writes nothing else" with scenarios {
@@ -365,6 +412,16 @@ test "a save that's denied leaves the backup its date and its link" with scenari
   })
 }
 
+test "a full disk leaves the earlier game whole" with scenarios {
+  with_game(() => {
+    write_file("g", game_file(7, o: "human"))
+    main_host().edit_disk((edit disk) => disk.free_bytes = 0)
+    output = two_people(["seed c4", "save g", "seed h4"])
+    expect output.contains("Couldn't save to g: ") and output.contains("O plants a seed at h4.")
+    expect read_file("g") == game_file(7, o: "human")
+  })
+}
+
 test "wherever the disk fills up, a failed save leaves every file as it was" with scenarios {
   with_game(() => {
     write_file("g", two_moves)
@@ -423,6 +480,19 @@ test "whichever one call fails, both files change or neither does"
   }
 }
 
+test "a kill, a power cut or a failing disk leaves one game or the other" with scenarios {
+  with_game(() => {
+    _ = two_people(["save g"])
+    var output = ""
+    simulate(() => {
+      output = run_command("--pouch 7 -o human", input: "seed c4\nsave g\n").stdout
+    })
+
+    expect read_file("g") == game_file(7, ["seed c4"], o: "human")
+      or (read_file("g") == game_file(7, o: "human") and not output.contains("Saved to g."))
+  })
+}
+
 test "a kill, a power cut or a failing disk loses no game until the new one is saved"
     with scenarios {
   with_game(() => {
@@ -445,6 +515,13 @@ test "a kill, a power cut or a failing disk loses no game until the new one is s
   })
 }
 
+test "two games that save to one name act as if one saved after the other" with scenarios {
+  with_game(() => {
+    if each(false, true) { write_file("g", game_file(7, o: "human")) }
+    check_concurrent("--pouch 1", "--pouch 2", first_input: "save g", second_input: "save g")
+  })
+}
+
 test "two games that save to a name and to it or its backup take turns" with scenarios {
   with_game(() => {
     write_file("g", four_moves)
@@ -456,6 +533,21 @@ test "two games that save to a name and to it or its backup take turns" with sce
       first_input: "save {first}",
       second_input: "save {second}",
     )
+  })
+}
+
+test "a file that another program writes during a save isn't replaced" with scenarios {
+  with_game(() => {
+    operation = each(1..=30)
+    (_, written) = sim.pause_at_file_operation(
+      operation,
+      1m,
+      () => two_people(["save g"]),
+      _ => write_file("g", "milk"),
+    )
+
+    if operation == 30 { expect written is none }  // So no operation was left out.
+    expect read_file("g") == if written is none { game_file(7, o: "human") } else { "milk" }
   })
 }
 
