@@ -1,9 +1,16 @@
 // What the tests of several modules share.
-import server/scenarios { run_command }
+import file_details
+import io
+import system { FileTime }
+import unix { Metadata }
+import server/scenarios { main_host, run_command }
 import ./game { Game, Move, Wall }
 import ./grid { Cell, cell_count, parse_cell, width }
+import ./history { History }
 import ./main
 import ./pouch { Player, Pouch }
+import ./saving { Saved, save }
+import ./seats { Seats }
 
 pub fn at(name: Str) -> Cell { parse_cell(name) else panic("there's no cell {name}") }
 
@@ -90,4 +97,39 @@ pub fn game_file(pouch: Int, moves: [Str] = [], x: Str = "human", o: Str = "novi
   var text = "warmer pouch {pouch}\nx {x}\no {o}\n"
   for move in moves { text.add("{move}\n") }
   text
+}
+
+pub const two_moves = game_file(7, ["seed c4", "seed e4"])
+pub const four_moves = game_file(7, ["seed c4", "seed e4", "seed h4", "seed k6"])
+pub const backed_up = "Saved to g. The earlier game is in g.bak."
+
+// Returns each file's name and contents, in order of name.
+pub fn all_files() -> List<(Text, Text)> {
+  var files = List<(Text, Text)>()
+  main_host().edit_disk((edit disk) => {
+    for name, bytes in disk.files {
+      // The fake lists a file that lost its name while it was open under one that begins with NUL.
+      if not name.starts_with("\0") { files.push((name, bytes.utf8_lossy())) }
+    }
+  })
+
+  files.sorted()
+}
+
+// Returns the answer to a save in a new game, which has to go on with the same turn.
+pub fn answer_to_save(name: Str, pouch: Int = 7) -> Text {
+  said = after(output_of("--pouch {pouch}", ["save {name}"]), "X, your move?\n")
+  expect said.lines()[1..] == ["X, your move?", "The game was left unfinished."]
+  said.lines()[0]
+}
+
+// Writes game 7 to g, on the test's own disk.
+pub fn save_new_game() -> Saved { save("g", History.new(7), Seats { x: :human, o: :novice }) }
+
+pub const new_year = FileTime.from_seconds(1_767_225_600)
+
+// Returns all that can be seen of a file, but for when it was last read.
+pub fn look_at(path: Path) -> (List<u8>, Metadata)? {
+  metadata = try file_details.metadata(path, follow: true)
+  (io.read(path), Metadata { ..metadata, accessed: new_year })
 }
