@@ -298,22 +298,18 @@ test "a hard link to the game becomes its backup"
   expect io.read_text("g") == game_file(7) and io.read_text("g.bak") == two_moves
 }
 
-test "a new backup is as private as its game"
-    with Fs, Disk, FileInfo, FileControl = FakeDisk.new() {
-  io.save_private("g", two_moves)
-  expect save_new_game() == :with_backup
-  expect mode_of("g.bak") == 0o600
-}
-
 fn mode_of(path: Path) -> Int? { file_details.metadata(path, follow: true)?.mode }
 
-test "a backup that replaces another gets its game's mode"
+test "a backup gets its game's mode, whether it's the first or replaces another"
     with Fs, Disk, FileInfo, FileControl = FakeDisk.new() {
-  (mode, older_mode) = each((0o600, 0o644), (0o644, 0o600))
+  (mode, other_mode) = each((0o600, 0o644), (0o644, 0o600))
   io.save("g", game_file(2))
-  io.save("g.bak", game_file(1))
   file_details.chmod("g", mode)
-  file_details.chmod("g.bak", older_mode)
+  if each(false, true) {
+    io.save("g.bak", game_file(1))
+    file_details.chmod("g.bak", other_mode)
+  }
+
   expect save_new_game() == :with_backup
   expect io.read_text("g") == game_file(7) and io.read_text("g.bak") == game_file(2)
   expect mode_of("g") == mode and mode_of("g.bak") == mode

@@ -26,6 +26,7 @@ fn look_past_moves(path: Path) -> (List<u8>, Metadata)? {
   (bytes, Metadata { ..metadata, changed: new_year })
 }
 
+// This compares all that can be seen of each file, and the next test has what the player is told.
 test "a game or a backup that may not be written leaves every file untouched"
     with Fs, Disk, FileInfo, FileControl = FakeDisk.new() {
   write_earlier_games()
@@ -67,6 +68,7 @@ test "a save that's denied leaves the backup its date and its link" with scenari
   })
 }
 
+// The disk is full from the start, and play goes on afterwards.
 test "a full disk leaves the earlier game whole" with scenarios {
   with_game(() => {
     write_file("g", game_file(7, o: "human"))
@@ -77,6 +79,7 @@ test "a full disk leaves the earlier game whole" with scenarios {
   })
 }
 
+// Here the disk fills up part of the way through, with or without an older backup.
 test "wherever the disk fills up, a failed save leaves every file as it was" with scenarios {
   with_game(() => {
     write_file("g", two_moves)
@@ -135,6 +138,7 @@ test "whichever one call fails, both files change or neither does"
   }
 }
 
+// This save makes the first backup, so only the game itself is at stake.
 test "a kill, a power cut or a failing disk leaves one game or the other" with scenarios {
   with_game(() => {
     _ = two_people(["save g"])
@@ -148,6 +152,7 @@ test "a kill, a power cut or a failing disk leaves one game or the other" with s
   })
 }
 
+// This one has an older backup to lose as well, on a disk that can swap files or one that can't.
 test "a kill, a power cut or a failing disk loses no game until the new one is saved"
     with scenarios {
   with_game(() => {

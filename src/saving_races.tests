@@ -11,6 +11,19 @@ import ./helpers {
 }
 import ./reservation { reserve }
 
+const last_operation = 200
+
+// Pauses `first` before one of its file operations, in each run another, and runs `second`. The
+// pause ends after a second, in case that's waiting for it. If `first` ends before the operation,
+// `second` isn't run.
+fn interrupt<T>(first: concurrent fn() -> Text, second: concurrent fn() -> T) -> (Text, T?) {
+  operation = each(1..=last_operation)
+  results = sim.pause_at_file_operation(operation, 1s, first, _ => second())
+  if operation == last_operation { expect results.1 is none }  // So none was left out.
+  results
+}
+
+// There's no backup yet, and the name itself may be free.
 test "two games that save to one name act as if one saved after the other" with scenarios {
   with_game(() => {
     if each(false, true) { write_file("g", game_file(7, o: "human")) }
@@ -18,6 +31,7 @@ test "two games that save to one name act as if one saved after the other" with 
   })
 }
 
+// Here both files exist already, so each save replaces one.
 test "two games that save to a name and to it or its backup take turns" with scenarios {
   with_game(() => {
     write_file("g", four_moves)
@@ -32,47 +46,21 @@ test "two games that save to a name and to it or its backup take turns" with sce
   })
 }
 
+// The name is free, so the save makes no backup.
 test "a file that another program writes during a save isn't replaced" with scenarios {
   with_game(() => {
-    operation = each(1..=30)
-    (_, written) = sim.pause_at_file_operation(
-      operation,
-      1m,
-      () => two_people(["save g"]),
-      _ => write_file("g", "milk"),
-    )
-
-    if operation == 30 { expect written is none }  // So no operation was left out.
+    (_, written) = interrupt(() => two_people(["save g"]), () => write_file("g", "milk"))
     expect read_file("g") == if written is none { game_file(7, o: "human") } else { "milk" }
   })
 }
 
+// Here the name holds a game, and it's the backup's name that's free.
 test "a file that another program puts at the backup's free name isn't harmed" with scenarios {
   with_game(() => {
     write_file("g", two_moves)
-    operation = each(1..=100)
-    (_, written) = sim.pause_at_file_operation(
-      operation,
-      1m,
-      () => answer_to_save("g"),
-      _ => write_file("g.bak", "milk"),
-    )
-
-    if operation == 100 { expect written is none }  // So no operation was left out.
+    (_, written) = interrupt(() => answer_to_save("g"), () => write_file("g.bak", "milk"))
     expect read_file("g.bak") == if written is none { two_moves } else { "milk" }
   })
-}
-
-const last_operation = 200
-
-// Pauses `first` before one of its file operations, in each run another, and runs `second`. The
-// pause ends after a second, in case that's waiting for it. If `first` ends before the operation,
-// `second` isn't run.
-fn interrupt<T>(first: concurrent fn() -> Text, second: concurrent fn() -> T) -> (Text, T?) {
-  operation = each(1..=last_operation)
-  results = sim.pause_at_file_operation(operation, 1s, first, _ => second())
-  if operation == last_operation { expect results.1 is none }  // So none was left out.
-  results
 }
 
 // Makes the second save in the middle of the first. Each is a pouch and a name.
