@@ -4,6 +4,7 @@ import ./command { parse_command }
 import ./game { Move }
 import ./history { History }
 import ./pouch { Player }
+import ./save_format { parse_pouch_line, parse_seat_line, signature }
 import ./seats { Seat, Seats }
 
 pub data Setup { history: History, seats: Seats }
@@ -11,7 +12,7 @@ pub data Setup { history: History, seats: Seats }
 // There's no line number if the file ends too soon.
 pub data BadFile { line_number: Int?, reason: Text }
 
-// A line that isn't blank, in lower case.
+// A line that isn't blank.
 data Line { number: Int, text: Text }
 
 type LineReader { input: io.Reader, lines_read: Int = 0 }
@@ -37,7 +38,7 @@ fn LineReader.next_line(edit self) -> Line? {
   loop {
     bytes = try @input.read_line()
     @lines_read += 1
-    text = bytes.utf8_lossy().lower_ascii()
+    text = bytes.utf8_lossy()
     if not text.is_blank() { return Line { number: @lines_read, text } }
   }
 }
@@ -49,22 +50,14 @@ fn LineReader.header_line(edit self) -> Line {
 
 fn Line.fault(self, reason: Str) -> BadFile { BadFile { line_number: @number, reason } }
 
-// Reads a saved game's first line, which has to be in lower case.
-pub fn parse_pouch_line(line: Str) -> Int? {
-  if line.words().list() is ["warmer", "pouch", digits] { digits.to_int() } else { none }
-}
-
 fn Line.pouch_number(self) -> Int {
-  reason = "A saved game begins with its pouch's number, as in: warmer pouch 7"
+  reason = "A saved game begins with its pouch's number, as in: {signature}7"
   parse_pouch_line(@text) else fail @fault(reason)
 }
 
 fn Line.seat(self, player: Player) -> Seat {
-  if @text.words().list() is [side, name] and side == player.name {
-    if Seat.from_name(name) is some(seat) { return seat }
-  }
-
-  fail @fault("Say if {player.letter} is human, novice or expert, as in: {player.name} human")
+  reason = "Say if {player.letter} is human, novice or expert, as in: {player.name} human"
+  parse_seat_line(@text, player) else fail @fault(reason)
 }
 
 fn Line.move(self) -> Move {

@@ -12,30 +12,16 @@
 import file_changes { Snapshot }
 import io
 import system
-import ./command { move_text }
 import ./history { History }
-import ./loading { parse_pouch_line }
 import ./reservation { Reservation, reserve }
+import ./save_format { is_saved_game, saved_text, signature }
 import ./seats { Seats }
 
 part backup, saving_rules
 
-const signature = "warmer pouch "
-
 pub data NotASavedGame {}
 
 pub type Saved = without_backup | with_backup
-
-fn saved_text(history: History, seats: Seats) -> Text {
-  var text = "{signature}{history.pouch_number}\nx {seats.x.name}\no {seats.o.name}\n"
-  for turn in history.turns { text.add("{move_text(turn.move)}\n") }
-  text
-}
-
-// Later lines don't count, so that a damaged game can still be saved over, and is kept.
-fn is_saved_game(bytes: [u8]) -> Bool {
-  bytes.starts_with(signature) and parse_pouch_line(bytes.cut('\n').0.utf8_lossy()) is not none
-}
 
 pub fn save(name: Str, history: History, seats: Seats) -> Saved {
   claim never uses files except [
