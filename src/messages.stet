@@ -1,8 +1,9 @@
-// What the program says to the players.
+// What the program says to the players. Only the reason for refusing a move, a typed line or a line
+// of a file is worded elsewhere, beside the code that refuses it.
 import io
 import ./clicks { Outlook }
 import ./command { move_text }
-import ./game { Game, Move, Refusal, max_wall_cells, seeds_each, walls_each }
+import ./game { Game, Move, max_wall_cells, seeds_each, walls_each }
 import ./grid { Cell, cell_name }
 import ./growth { Growth, ripple_tick }
 import ./history { History }
@@ -14,6 +15,7 @@ const clicks_shown = 3
 
 pub const legend = "X O seeds   x o crystals   = tie   # wall   ~ ripple   ( ) click"
 pub const nothing_to_undo = "There's no move to take back."
+pub const unfinished = "The game was left unfinished."
 
 pub fn welcome(pouch_number: Int, x: Str, o: Str) -> Text {
   """
@@ -41,16 +43,24 @@ pub fn saved(name: Str, outcome: Saved) -> Text {
   }
 }
 
+pub fn not_a_saved_game(name: Str) -> Text { "{cant_replace(name)}." }
+
+pub fn failed_save(error: io.Error) -> Text { couldnt_save(error.unquoted()) }
+
 pub fn no_backup(name: Str, reason: NoBackup) -> Text {
   backup = backup_name(name)
   why = match reason {
-    :not_a_saved_game => "{backup} isn't a saved game, so it can't be replaced"
+    :not_a_saved_game => cant_replace(backup)
     :link => "{backup} is a link, or {name} is a link to it"
     :failed(error) => io.Error { ..error, path: backup }.unquoted()
   }
 
-  "Couldn't save to {name}: its earlier game can't be kept. {why}."
+  couldnt_save("{name}: its earlier game can't be kept. {why}")
 }
+
+fn cant_replace(name: Str) -> Text { "{name} isn't a saved game, so it can't be replaced" }
+
+fn couldnt_save(name_and_reason: Str) -> Text { "Couldn't save to {name_and_reason}." }
 
 pub fn help() -> Text {
   """
@@ -124,8 +134,6 @@ fn standing(lead: Int) -> Text {
 
 // Lists the first few of a player's clicks, which come best first.
 pub fn comparison(player: Player, outlooks: [Outlook]) -> Text {
-  if outlooks.is_empty() { return Refusal.clicked_already.message }
-
   var text = "{player.letter} compares {outlooks.size} clicks. The best are:"
   for outlook in outlooks.first_items(clicks_shown) {
     text.add("\n  click {cell_name(outlook.click)} ends {standing(outlook.lead)}")
@@ -170,6 +178,10 @@ pub fn wakings(pouch: Pouch, click: Cell, player: Player) -> Text {
   times = in_order.map(cell => "{cell_name(cell)} at tick {ripple_tick(click, cell)}")
   "{player.letter}'s seeds wake: {times.join(", ")}."
 }
+
+pub fn tried_score(growth: Growth) -> Text { "If nothing more were placed: {score(growth)}." }
+
+pub fn final_score(growth: Growth) -> Text { "{score(growth)}. {verdict(growth)}" }
 
 pub fn score(growth: Growth) -> Text {
   "X {growth.count(:won(:x))}, O {growth.count(:won(:o))}, tied {growth.count(:tied)}"

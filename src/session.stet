@@ -76,7 +76,7 @@ pub fn play(take history: History, seats: Seats) {
         Console.print(messages.taking_back(turn.game.turn, turn.move))
       }
       :quit => {
-        if not is_over { Console.print("The game was left unfinished.") }
+        if not is_over { Console.print(messages.unfinished) }
         return
       }
     }
@@ -104,7 +104,7 @@ fn show_growth(pouch: Pouch, click: Cell) {
   for player in Player.all { Console.print(messages.wakings(pouch, click, player)) }
   print_picture(picture.draw_stages(pouch, click, growth))
   Console.print(messages.legend)
-  Console.print("{messages.score(growth)}. {messages.verdict(growth)}")
+  Console.print(messages.final_score(growth))
 }
 
 fn preview(pouch: Pouch, click: Cell) {
@@ -115,15 +115,15 @@ fn preview(pouch: Pouch, click: Cell) {
 
   growth = grow(pouch, click)
   print_picture(picture.draw_outcome(pouch, click, growth))
-  Console.print("If nothing more were placed: {messages.score(growth)}.")
+  Console.print(messages.tried_score(growth))
 }
 
 fn save_and_report(name: Str, history: History, seats: Seats) {
   saved = saving.save(name, history, seats) catch e {
     Console.print(match e {
-      NotASavedGame(_) => "{name} isn't a saved game, so it can't be replaced."
+      NotASavedGame(_) => messages.not_a_saved_game(name)
       NoBackup(reason) => messages.no_backup(name, reason)
-      io.Error(error) => "Couldn't save to {error.unquoted()}."
+      io.Error(error) => messages.failed_save(error)
     })
 
     return
@@ -195,6 +195,7 @@ fn ask(history: History, seats: Seats, edit input: io.Reader) -> Choice {
       }
       :preview(_) | :compare if game.phase is :over(_) => Console.print(Refusal.game_over.message)
       :preview(click) => preview(game.pouch, click)
+      :compare if game.phase is :last_move(_) => Console.print(Refusal.clicked_already.message)
       :compare => Console.print(messages.comparison(game.turn, compare_clicks(game)))
       :undo if history.can_undo(seats) => return :undo
       :undo => Console.print(messages.nothing_to_undo)
