@@ -15,7 +15,7 @@ pub fn lead_after(game: Game, click: Cell, reply: Move) -> Int {
   claim never panics
   claim terminates
 
-  game.after(:click(click)).after(reply).final_lead(game.turn)
+  game.after(:click(click)).after(reply).final_lead(game.player)
 }
 
 // The claims about clicks and last moves are all stated in leads, so those are tied down here to
@@ -26,7 +26,7 @@ pub proof fn leads_count_cells(game: Game, click: Cell, reply: Move, player: Pla
   ended = game.after(:click(click)).after(reply)
   growth = grow(ended.pouch, click)
   claim ended.final_lead(player) == growth.count(:won(player)) - growth.count(:won(other(player)))
-  claim lead_after(game, click, reply) == ended.final_lead(game.turn)
+  claim lead_after(game, click, reply) == ended.final_lead(game.player)
 }
 
 // Says whether the click is legal, and leads by at least this much after every legal last move.

@@ -11,7 +11,7 @@ fn worst_lead(game: Game, click: Cell) -> Int {
 
   clicked = game.after(:click(click))
   legal = replies.filter(reply => clicked.allows(reply))
-  legal.map(reply => clicked.after(reply).final_lead(game.turn)).min() else panic("pass is legal")
+  legal.map(reply => clicked.after(reply).final_lead(game.player)).min() else panic("pass is legal")
 }
 
 test "a click is rated by its worst last move" (pouch_number: Int, choices: [u16; 7], click: Cell) {

@@ -29,7 +29,7 @@ pub fn choose_move(game: Game, skill: Skill, edit rng: Rng) -> Move {
     every reply: Move {
       if game.after(result).allows(reply) {
         growth = grow(game.after(result).after(reply).pouch, cell)
-        growth.count(:won(game.turn)) > growth.count(:won(game.after(result).turn))
+        growth.count(:won(game.player)) > growth.count(:won(game.after(result).player))
       }
     }
   }
@@ -50,7 +50,7 @@ pub fn choose_move(game: Game, skill: Skill, edit rng: Rng) -> Move {
   claim if game.phase is :last_move(_) {
     every move: Move {
       if game.allows(move) {
-        game.after(move).final_lead(game.turn) <= game.after(result).final_lead(game.turn)
+        game.after(move).final_lead(game.player) <= game.after(result).final_lead(game.player)
       }
     }
   }
@@ -89,18 +89,18 @@ fn best_last_move(game: Game) -> Move {
   claim game.allows(result) and result is not :click(_)
   claim every move: Move {
     if game.allows(move) {
-      game.after(move).final_lead(game.turn) <= game.after(result).final_lead(game.turn)
+      game.after(move).final_lead(game.player) <= game.after(result).final_lead(game.player)
     }
   }
 
-  var best = Move.pass, best_lead = game.after(:pass).final_lead(game.turn)
+  var best = Move.pass, best_lead = game.after(:pass).final_lead(game.player)
   moves = game.placements()
   for at, move in moves {
-    invariant best_lead == game.after(best).final_lead(game.turn)
-    invariant best_lead >= game.after(:pass).final_lead(game.turn)
-    invariant every tried in moves[..at] { game.after(tried).final_lead(game.turn) <= best_lead }
+    invariant best_lead == game.after(best).final_lead(game.player)
+    invariant best_lead >= game.after(:pass).final_lead(game.player)
+    invariant every tried in moves[..at] { game.after(tried).final_lead(game.player) <= best_lead }
 
-    lead = game.after(move).final_lead(game.turn)
+    lead = game.after(move).final_lead(game.player)
     if lead > best_lead {
       best = move
       best_lead = lead
@@ -113,7 +113,7 @@ fn best_last_move(game: Game) -> Move {
 // Adds up the mover's lead over every place where the click might come.
 fn prospects(game: Game, move: Move) -> Int {
   pouch = game.after(move).pouch
-  pouch.cells().sum(click => grow(pouch, click).lead(game.turn))
+  pouch.cells().sum(click => grow(pouch, click).lead(game.player))
 }
 
 // Returns the lead that the next player could be sure of by clicking, or 0 if they'd rather wait.

@@ -11,7 +11,7 @@ fn play_out(pouch_number: Int, x: Skill?, o: Skill?) -> Game {
   var game = Game.new(Pouch.creased(pouch_number)), rng = random.new(pouch_number)
   while game.phase is not :over(_) {
     placements = game.placements()
-    skill = (if game.turn == :x { x } else { o }) else {
+    skill = (if game.player == :x { x } else { o }) else {
       game = game.after(rng.choice(placements) else :click(38))
       continue
     }
@@ -20,7 +20,7 @@ fn play_out(pouch_number: Int, x: Skill?, o: Skill?) -> Game {
     next = game.after(move)
     if move is :click(_) and not placements.is_empty() {
       for reply in next.placements() + [:pass] {
-        expect next.after(reply).final_lead(game.turn) > 0
+        expect next.after(reply).final_lead(game.player) > 0
       }
     }
 

@@ -34,7 +34,7 @@ pub table Refusal | message: Str {
 
 pub type Game {
   pub readonly pouch: Pouch,
-  pub readonly turn: Player,
+  pub readonly player: Player,  // Whose turn it is.
   pub readonly phase: Phase,
   x_hand: Hand,
   o_hand: Hand,
@@ -49,11 +49,11 @@ fn Wall.covers(self, cell: Cell) -> Bool {
 }
 
 pub fn Game.new(pouch: Pouch) -> Game {
-  claim result.pouch == pouch and result.turn == :x and result.phase == :placing
+  claim result.pouch == pouch and result.player == :x and result.phase == :placing
   claim every player: Player { result.hand(player) == Hand { seeds: 4, walls: 3 } }
 
   hand = Hand { seeds: seeds_each, walls: walls_each }
-  Game { pouch, turn: :x, phase: :placing, x_hand: hand, o_hand: hand }
+  Game { pouch, player: :x, phase: :placing, x_hand: hand, o_hand: hand }
 }
 
 pub fn Game.hand(self, player: Player) -> Hand {
@@ -67,7 +67,7 @@ pub fn Game.refusal(self, move: Move) -> Refusal? {
   if @phase is :over(_) { return :game_over }
 
   is_last = @phase is :last_move(_)
-  hand = @hand(@turn)
+  hand = @hand(@player)
   match move {
     :seed(_) if hand.seeds == 0 => :no_seeds
     :seed(cell) => seed_refusal(@pouch, cell)
@@ -169,7 +169,7 @@ spec fn moves_left(game: Game) -> Int {
 // Returns the game as it stands after the move.
 pub fn Game.after(self, move: Move) -> Game {
   require @allows(move)
-  claim result.turn == other(@turn)
+  claim result.player == other(@player)
 
   // A click is followed by exactly one move, and nothing else ends the game.
   claim match @phase {
@@ -190,24 +190,24 @@ pub fn Game.after(self, move: Move) -> Game {
   // The move places its own piece, and nothing else.
   claim every cell: Cell {
     result.pouch.spots[cell] == match move {
-      :seed(planted) if planted == cell => :seed(@turn)
+      :seed(planted) if planted == cell => :seed(@player)
       :wall(wall) if is_along(wall, cell) => :wall
       else => @pouch.spots[cell]
     }
   }
 
   // It costs its player that one piece, though a last wall may come from an empty hand.
-  claim result.hand(other(@turn)) == @hand(other(@turn))
-  claim result.hand(@turn).seeds == @hand(@turn).seeds - Int(move is :seed(_))
-  claim result.hand(@turn).walls == max(@hand(@turn).walls - Int(move is :wall(_)), 0)
+  claim result.hand(other(@player)) == @hand(other(@player))
+  claim result.hand(@player).seeds == @hand(@player).seeds - Int(move is :seed(_))
+  claim result.hand(@player).walls == max(@hand(@player).walls - Int(move is :wall(_)), 0)
 
   // Every game ends.
   claim 0 <= moves_left(result) < moves_left(self)
 
-  var pouch = @pouch, hand = @hand(@turn)
+  var pouch = @pouch, hand = @hand(@player)
   match move {
     :seed(cell) => {
-      pouch.spots[cell] = :seed(@turn)
+      pouch.spots[cell] = :seed(@player)
       hand.seeds -= 1
     }
     :wall(wall) => {
@@ -226,8 +226,8 @@ pub fn Game.after(self, move: Move) -> Game {
     else => :placing
   }
 
-  (x_hand, o_hand) = if @turn == :x { (hand, @o_hand) } else { (@x_hand, hand) }
-  Game { pouch, turn: other(@turn), phase, x_hand, o_hand }
+  (x_hand, o_hand) = if @player == :x { (hand, @o_hand) } else { (@x_hand, hand) }
+  Game { pouch, player: other(@player), phase, x_hand, o_hand }
 }
 
 // Returns how many cells the player has won by, which is negative if they lost.

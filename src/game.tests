@@ -2,7 +2,7 @@ import ./helpers { at, click, game_after, pouch_of, random_game, seed, wall }
 
 test "players take turns, and spend what they place" {
   game = game_after([seed("c3"), wall("e4", "e2")])
-  expect game.turn == :x and game.phase == :placing
+  expect game.player == :x and game.phase == :placing
   expect game.hand(:x) == Hand { seeds: 3, walls: 3 }
   expect game.hand(:o) == Hand { seeds: 4, walls: 2 }
   expect game.pouch.spots[at("c3")] == :seed(:x)
@@ -41,7 +41,7 @@ test "a click gives the other player one last move" {
   expect game_after([]).refusal(:pass) == :early_pass
 
   clicked = game_after([click("f4")])
-  expect clicked.turn == :o and clicked.phase == :last_move(at("f4"))
+  expect clicked.player == :o and clicked.phase == :last_move(at("f4"))
   expect clicked.refusal(click("b2")) == :clicked_already
 
   over = clicked.after(each(seed("f4"), wall("b2", "b3"), Move.pass))

@@ -63,7 +63,7 @@ pub fn lopsided_game(planter: Player, move_count: Int) -> Game {
   var game = Game.new(Pouch.smooth())
   for _ in 0..move_count {
     moves = game.placements()
-    preferred = moves.first_where(move => (move is :seed(_)) == (game.turn == planter))
+    preferred = moves.first_where(move => (move is :seed(_)) == (game.player == planter))
     game = game.after(preferred else moves[0])
   }
 

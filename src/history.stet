@@ -63,14 +63,14 @@ pub fn History.can_undo(self, seats: Seats) -> Bool {
 }
 
 spec fn is_by_person(turn: Turn, seats: Seats) -> Bool {
-  match turn.game.turn {
+  match turn.game.player {
     :x => seats.x == :human
     :o => seats.o == :human
   }
 }
 
 fn History.latest_human_turn(self, seats: Seats) -> Int? {
-  @turns.find_last_where(turn => seats.is_human(turn.game.turn))
+  @turns.find_last_where(turn => seats.is_human(turn.game.player))
 }
 
 // Takes back the latest move of a human seat, and any computer move after it. Returns those turns,
@@ -92,7 +92,7 @@ pub fn History.computer_rng(self, seats: Seats) -> Rng {
   var rng = random.new(@pouch_number)
   for turn in @turns {
     is_waiting = turn.game.phase is :placing and turn.move is not :click(_)
-    if is_waiting and not seats.is_human(turn.game.turn) {
+    if is_waiting and not seats.is_human(turn.game.player) {
       _ = shuffled_placements(turn.game, edit rng)
     }
   }
@@ -107,9 +107,9 @@ pub proof fn nobody_gains_or_loses_a_piece(history: History, player: Player, cou
 
   hand = game_before(history.turns, history.game, count).hand(player)
   made = history.turns[..count]
-  claim hand.seeds == 4 - made.count(turn => turn.game.turn == player and turn.move is :seed(_))
+  claim hand.seeds == 4 - made.count(turn => turn.game.player == player and turn.move is :seed(_))
   claim hand.walls
-    == max(3 - made.count(turn => turn.game.turn == player and turn.move is :wall(_)), 0)
+    == max(3 - made.count(turn => turn.game.player == player and turn.move is :wall(_)), 0)
 
   if count > 0 { nobody_gains_or_loses_a_piece(history, player, count - 1) }
 }

@@ -14,7 +14,7 @@ test "the standing moves give the random numbers that the computer would have ke
   number = each(7, -3)
   var history = History.new(number), kept = random.new(number), whims = random.new(1)
   while history.game.phase is not :over(_) {
-    move = if seats.seat_of(history.game.turn).skill is some(skill) {
+    move = if seats.seat_of(history.game.player).skill is some(skill) {
       choose_move(history.game, skill, edit kept)
     } else {
       choose_move(history.game, :novice, edit whims)

@@ -3,7 +3,7 @@
 part of game
 
 pub spec fn is_legal(game: Game, move: Move) -> Bool {
-  hand = if game.turn == :x { game.x_hand } else { game.o_hand }
+  hand = if game.player == :x { game.x_hand } else { game.o_hand }
   match (game.phase, move) {
     (:over(_), _) => false
     (_, :seed(cell)) => hand.seeds > 0 and has_room_for_seed(game.pouch, cell)

@@ -179,7 +179,7 @@ test "wherever their game is loaded, two computers go on just as they did" with 
       saved.add("{move_text(move)}\n")
       write_file("g", saved)
       expect after(output_of("--load g", []), " from g.\n")
-        == after(whole, "{announcement(game.turn, move)}\n")
+        == after(whole, "{announcement(game.player, move)}\n")
       game = game.after(move)
     }
   })

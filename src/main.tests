@@ -91,7 +91,7 @@ fn Script.take_turn(edit self, slip: Move, move: Move) {
   }
 
   @typed.push(move_text(move))
-  @shown.add("{announcement(@game.turn, move)}\n")
+  @shown.add("{announcement(@game.player, move)}\n")
   @game = @game.after(move)
 }
 
@@ -291,8 +291,8 @@ test "a game between computers is announced and scored as they chose it" with sc
   set_time_limit(120s)
   var game = Game.new(Pouch.creased(7)), rng = random.new(7), announced = List<Text>()
   while game.phase is not :over(_) {
-    move = choose_move(game, if game.turn == :x { :novice } else { :expert }, edit rng)
-    announced.push(announcement(game.turn, move))
+    move = choose_move(game, if game.player == :x { :novice } else { :expert }, edit rng)
+    announced.push(announcement(game.player, move))
     game = game.after(move)
   }
 

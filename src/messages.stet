@@ -101,7 +101,7 @@ pub fn hands(game: Game) -> Text {
 pub fn prompt(game: Game) -> Text {
   if game.phase is :over(_) { return "The game is over: undo, moves, save or quit?" }
 
-  player = game.turn.letter
+  player = game.player.letter
   placements = game.placements()
   if game.phase is :last_move(click) {
     choices = if placements.any(move => move is :seed(_)) { "seed, wall" } else { "wall" }
@@ -128,7 +128,7 @@ pub fn taking_back(player: Player, move: Move) -> Text {
   "{player.letter} takes back {move_text(move)}."
 }
 
-fn standing(lead: Int) -> Text {
+fn lead_in_words(lead: Int) -> Text {
   if lead == 0 { "level" } else if lead > 0 { "{lead} ahead" } else { "{-lead} behind" }
 }
 
@@ -136,7 +136,7 @@ fn standing(lead: Int) -> Text {
 pub fn comparison(player: Player, outlooks: [Outlook]) -> Text {
   var text = "{player.letter} compares {outlooks.size} clicks. The best are:"
   for outlook in outlooks.first_items(clicks_shown) {
-    text.add("\n  click {cell_name(outlook.click)} ends {standing(outlook.lead)}")
+    text.add("\n  click {cell_name(outlook.click)} ends {lead_in_words(outlook.lead)}")
     text.add(" after {other(player).letter}'s best last move, {move_text(outlook.reply)}")
   }
 
@@ -145,7 +145,7 @@ pub fn comparison(player: Player, outlooks: [Outlook]) -> Text {
 
 // The outlooks come best first, and there's at least one.
 pub fn waiting(player: Player, outlooks: [Outlook]) -> Text {
-  best = standing(outlooks[0].lead)
+  best = lead_in_words(outlooks[0].lead)
   "{player.letter} compares {outlooks.size} clicks. Even the best could end {best}, so it waits."
 }
 
@@ -154,9 +154,9 @@ pub fn move_list(history: History) -> Text {
 
   var lines = List<Text>()
   for at, turn in history.turns {
-    var line = "{at + 1}. {turn.game.turn.letter} {move_text(turn.move)}"
+    var line = "{at + 1}. {turn.game.player.letter} {move_text(turn.move)}"
     if history.game.phase is :over(_) and turn.missed_click() is some(best) {
-      line.add(" (missed click {cell_name(best.click)}, {standing(best.lead)})")
+      line.add(" (missed click {cell_name(best.click)}, {lead_in_words(best.lead)})")
     }
 
     lines.push(line)

@@ -1,7 +1,7 @@
 import ./growth { grow }
 import ./helpers { at, click, game_after, lopsided_game, pouch_of, seed, wall }
 
-test standing {
+test lead_in_words {
   23  => "23 ahead"
   1   => "1 ahead"
   0   => "level"
@@ -80,9 +80,9 @@ test "a player's seeds are listed in the order that they wake" {
 
 test "with room to spare, the last move is offered a seed just when its own player has one" {
   game = lopsided_game(each(Player.all), each(0..=14)).after(click("f4"))
-  planted = game.pouch.spots.count(spot => spot == :seed(game.turn))
+  planted = game.pouch.spots.count(spot => spot == :seed(game.player))
   choices = if planted < 4 { "seed, wall or pass" } else { "wall or pass" }
-  expect prompt(game) == "{game.turn.letter}, your last move before the click at f4: {choices}?"
+  expect prompt(game) == "{game.player.letter}, your last move before the click at f4: {choices}?"
 }
 
 // The pouch is small, so that a player runs out of room as well as out of pieces.

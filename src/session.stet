@@ -21,7 +21,7 @@ type Choice = play(Move) | undo | quit
 
 // Says whether the player whose turn it is has this seat.
 spec fn is_turn_of(game: Game, seat: Seat, seats: Seats) -> Bool {
-  match game.turn {
+  match game.player {
     :x => seat == seats.x
     :o => seat == seats.o
   }
@@ -60,7 +60,7 @@ pub fn play(take history: History, seats: Seats) {
     show(game)
     if is_over and not seats.has_human() { return }
 
-    choice: Choice = if not is_over and seats.seat_of(game.turn).skill is some(skill) {
+    choice: Choice = if not is_over and seats.seat_of(game.player).skill is some(skill) {
       var rng = history.computer_rng(seats)
       :play(think(game, skill, edit rng))
     } else {
@@ -69,11 +69,11 @@ pub fn play(take history: History, seats: Seats) {
 
     match choice {
       :play(move) => {
-        Console.print(messages.announcement(game.turn, move))
+        Console.print(messages.announcement(game.player, move))
         history.play(move)  // allow(slow-guard): it checks one move a turn.
       }
       :undo => for turn in reverse history.undo(seats) {
-        Console.print(messages.taking_back(turn.game.turn, turn.move))
+        Console.print(messages.taking_back(turn.game.player, turn.move))
       }
       :quit => {
         if not is_over { Console.print(messages.unfinished) }
@@ -142,11 +142,11 @@ fn think(game: Game, skill: Skill, edit rng: Rng) -> Move {
     == if game.phase is :last_move(_) {
       []
     } else if not can_place(game) {
-      [messages.forced_click(game.turn), messages.comparison(game.turn, compare_clicks(game))]
+      [messages.forced_click(game.player), messages.comparison(game.player, compare_clicks(game))]
     } else if result is :click(_) {
-      [messages.comparison(game.turn, compare_clicks(game))]
+      [messages.comparison(game.player, compare_clicks(game))]
     } else {
-      [messages.waiting(game.turn, compare_clicks(game))]
+      [messages.waiting(game.player, compare_clicks(game))]
     }
 
   // It never gives a lead as its reason to wait, and it gets the lead that it lists first.
@@ -161,10 +161,10 @@ fn think(game: Game, skill: Skill, edit rng: Rng) -> Move {
   if game.phase is :placing {
     outlooks = compare_clicks(game)
     if move is :click(_) {
-      if game.placements().is_empty() { Console.print(messages.forced_click(game.turn)) }
-      Console.print(messages.comparison(game.turn, outlooks))
+      if game.placements().is_empty() { Console.print(messages.forced_click(game.player)) }
+      Console.print(messages.comparison(game.player, outlooks))
     } else {
-      Console.print(messages.waiting(game.turn, outlooks))
+      Console.print(messages.waiting(game.player, outlooks))
     }
   }
 
@@ -196,7 +196,7 @@ fn ask(history: History, seats: Seats, edit input: io.Reader) -> Choice {
       :preview(_) | :compare if game.phase is :over(_) => Console.print(Refusal.game_over.message)
       :preview(click) => preview(game.pouch, click)
       :compare if game.phase is :last_move(_) => Console.print(Refusal.clicked_already.message)
-      :compare => Console.print(messages.comparison(game.turn, compare_clicks(game)))
+      :compare => Console.print(messages.comparison(game.player, compare_clicks(game)))
       :undo if history.can_undo(seats) => return :undo
       :undo => Console.print(messages.nothing_to_undo)
       :moves => Console.print(messages.move_list(history))
